@@ -1,0 +1,22 @@
+# Notes
+
+## Open questions
+- **How can a resident copy a neighbor whose strategy they never see?** Here they copy conduct. They
+  watch one neighbor for a night, and take up the strategy that best explains what they saw, which
+  can be the wrong one. They can also see what that neighbor earned, which "more successful" needs.
+- **Who is "wrongly" shunned?** Here it's a resident who is refused while they have a bad name that
+  they wouldn't have without the penalties that they didn't deserve. A penalty is deserved only for
+  refusing someone whom they took to have a good name, or for a report that they knew to be false.
+- **Who wins?** The spec has no score. Here a town gets a point when one resident helps another, and
+  loses one when one wrongly shuns another.
+- **May players see true strategies?** The spec hides them only from residents, so here they may.
+
+## Rules that must always hold
+1. Every change in a standing traces to one recorded event and one rule.
+2. A mark lasts as long as its rule said when it was given, and rewriting the rules never rewrites
+   the past.
+3. Residents decide from visible standings and their own memories, and never see another's true
+   strategy.
+4. All towns in a tournament face the same meetings and misunderstandings.
+5. Each night is played once, in every town or in none, whatever happens to the server.
+6. Only I write my town's rules, and rivals can send in only a few visitors.
