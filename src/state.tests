@@ -1,0 +1,38 @@
+// These tests break each rule in `State.rules` on purpose. The routes never do, so nothing else
+// would notice if a rule were weakened.
+
+fn hosted_by(host: Str) -> Tournament {
+  Tournament {
+    terms: Terms { host, name: "Cup", nights: 3, night_seconds: 1, seed: 7, is_seed_chosen: true },
+  }
+}
+
+// Ann hosts the tournament "cup".
+fn sample() -> State {
+  var state = State {}
+  state.tournaments.insert("cup", hosted_by("ann"))
+  state
+}
+
+fn is_allowed(before: State, user_id: Str, make_edit: fn(edit State)) -> Bool {
+  var after = copy before, tx = saved_state.fake_tx(user_id, Moment.epoch())
+  make_edit(edit after)
+  saved_state.run_rules(before, after, edit tx)
+  tx.broken_rule is none
+}
+
+test "a tournament keeps the terms that its host gave it" {
+  expect is_allowed(sample(), "bo", state => state.tournaments.insert("new", hosted_by("bo")))
+  expect not is_allowed(sample(), "bo", state => state.tournaments.insert("new", hosted_by("ann")))
+  expect not is_allowed(sample(), "ann", state => state.tournaments.remove("cup"))
+  expect not is_allowed(sample(), "ann", state => {
+    _ = state.tournaments.update("cup", cup => { cup.terms.seed = 8 })
+  })
+}
+
+test "a player hosts at most 200 tournaments" {
+  count = each(200, 201)
+  expect (count == 200) == is_allowed(sample(), "bo", state => {
+    for i in 0..count { state.tournaments.insert("{i}", hosted_by("bo")) }
+  })
+}
