@@ -1,0 +1,72 @@
+// What can happen to someone in a night. An event keeps both what the town believed, which the
+// rules go by, and the truth, which only players see.
+import ./policy { Act, Points, repute }
+import ./seats { Seat }
+
+pub type Choice = helped | refused
+
+// They were asked for help. The standings are those on the town's board just before.
+pub data Meeting {
+  asker: Seat,
+  own_standing: Int,
+  asker_standing: Int,
+  misread_name: Bool,  // They took the asker's good name for a bad one, or the reverse.
+  choice: Choice,
+  seen_as: Choice,     // What the asker and any onlooker took the choice for.
+  is_witnessed: Bool,  // Otherwise the town can only hear of it by a report.
+  is_wrongful_shunning: Bool,
+}
+
+// A report always says that the reporter was refused. This is what really lay behind it.
+pub type Basis = fair | justified_refusal | misunderstanding | lie
+
+// One side of a report.
+pub data Report { other: Seat, own_standing: Int, other_standing: Int, basis: Basis }
+
+// Points that count toward a standing from one event until dusk on the night `expires`.
+pub data Mark {
+  night: Int,
+  event: Size,  // A position in that night's records.
+  policy: Int,  // The `from_night` of the policy that was in force.
+  rule: Size,   // A position in that policy's rules.
+  points: Points,
+  expires: Int,
+  is_for_fault: Bool,
+}
+
+pub type Event = was_asked(Meeting) | made_report(Report) | was_reported(Report) | expired(Mark)
+
+// Returns what the town makes of an event, or none if it's nothing that a rule could judge.
+pub fn Event.act(self) -> Act? {
+  match self {
+    :was_asked(meeting) if meeting.is_witnessed => Act {
+      deed: if meeting.seen_as is :helped { :helped } else { :refused },
+      own: repute(meeting.own_standing),
+      other: repute(meeting.asker_standing),
+    }
+    :made_report(report) => report.act(:made_report)
+    :was_reported(report) => report.act(:was_reported)
+    :was_asked(_) | :expired(_) => none
+  }
+}
+
+fn Report.act(self, deed: policy.Deed) -> Act {
+  Act { deed, own: repute(@own_standing), other: repute(@other_standing) }
+}
+
+// Whether they really did wrong, so that a penalty would be deserved.
+pub fn Event.is_fault(self) -> Bool {
+  match self {
+    :was_asked(meeting) => meeting.true_basis() is :fair
+    :made_report(report) => report.basis is :lie
+    :was_reported(report) => report.basis is :fair
+    :expired(_) => false
+  }
+}
+
+// Returns what a report of this meeting would rest on.
+pub fn Meeting.true_basis(self) -> Basis {
+  if @choice is :helped { return if @seen_as is :helped { :lie } else { :misunderstanding } }
+  if repute(@asker_standing) is :bad { return :justified_refusal }
+  if @misread_name { :misunderstanding } else { :fair }
+}

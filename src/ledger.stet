@@ -1,0 +1,157 @@
+// Standings, and the record of how they change. Only this module can give or remove a mark.
+import server/store
+import ./events { Event, Mark }
+import ./policy { covers, is_first_to_cover, Policy }
+import ./seats { is_resident, Seat, seats }
+
+// The marks that haven't expired, for each seat.
+pub type Board { pub readonly marks: [List<Mark>; seats] }
+pub Board is store.Row
+pub Board is Equal
+
+pub fn Board.new() -> Board {
+  claim every seat in 0..seats { result.standing(seat) == 0 }
+
+  Board { marks: [List<Mark>(); seats] }
+}
+
+fn total(marks: [Mark]) -> Int { marks.sum(mark => Int(mark.points)) }
+
+pub fn Board.standing(self, seat: Seat) -> Int { total(@marks[seat]) }
+
+// Whether they have a bad name that they wouldn't have without their undeserved penalties.
+pub fn Board.is_wronged(self, seat: Seat) -> Bool {
+  deserved = @marks[seat].sum(mark => {
+    if mark.points > 0 or mark.is_for_fault { Int(mark.points) } else { 0 }
+  })
+
+  @standing(seat) < 0 <= deserved
+}
+
+// One event, the mark that it earned if any, and the standing that it left them with.
+pub data Record { who: Seat, event: Event, mark: Mark?, standing: Int }
+
+// How far this record moved their standing.
+pub fn Record.change(self) -> Int {
+  if @mark is some(given) { return given.points }
+  if @event is :expired(gone) { -gone.points } else { 0 }
+}
+
+pub spec fn total_change(records: [Record], seat: Int) -> Int {
+  records.sum(record => if record.who == seat { record.change() } else { 0 })
+}
+
+// Whether the record at position `at` of a night has just the mark that the policy calls for.
+pub spec fn is_lawful(record: Record, at: Int, night: Int, policy: Policy) -> Bool {
+  act = record.event.act() else return record.mark is none
+  mark = record.mark else return every i, rule in policy.rules {
+    if is_first_to_cover(policy.rules, i, act) { rule.points == 0 }
+  }
+
+  is_first_to_cover(policy.rules, mark.rule, act)
+    and mark.night == night
+    and mark.event == at
+    and mark.policy == policy.from_night
+    and mark.points == policy.rules[mark.rule].points
+    and mark.expires
+      == night + if is_resident(record.who) { policy.rules[mark.rule].lasts } else { 1 }
+}
+
+// One night's bookkeeping.
+pub type Ledger {
+  pub readonly night: Int,
+  pub readonly policy: Policy,
+  pub readonly opening: Board,
+  pub readonly board: Board,
+  pub readonly records: List<Record>,
+}
+  claim every seat in 0..seats {
+    @board.standing(seat) == @opening.standing(seat) + total_change(@records, seat)
+  }
+
+  claim every at, record in @records { is_lawful(record, at, @night, @policy) }
+
+// Starts a night by removing the marks whose time is up.
+pub fn Ledger.open(night: Int, take policy: Policy, opening: Board) -> Ledger {
+  claim result.night == night and result.policy == policy and result.opening == opening
+  claim every seat in 0..seats {
+    result.board.marks[seat] == lasting(opening.marks[seat], night)
+  }
+
+  var board = copy opening, records = List<Record>()
+  for seat in 0..seats {
+    invariant every other in 0..seats {
+      board.standing(other) == opening.standing(other) + total_change(records, other)
+    }
+
+    invariant every other in 0..seat { board.marks[other] == lasting(opening.marks[other], night) }
+    invariant every other in seat..seats { board.marks[other] == opening.marks[other] }
+    invariant every record in records { record.event is :expired(_) and record.mark is none }
+
+    records += expire(edit board.marks[seat], seat, night)
+  }
+
+  Ledger { night, policy, opening, board, records }
+}
+
+pub spec fn lasting(marks: [Mark], night: Int) -> [Mark] {
+  marks.filter(mark => mark.expires > night)
+}
+
+// Removes one seat's expired marks, and returns a record of each.
+fn expire(edit marks: List<Mark>, who: Seat, night: Int) -> List<Record> {
+  claim marks == lasting(old marks, night)
+  claim every record in result { record.event is :expired(_) and record.mark is none }
+  claim every seat in 0..seats {
+    total_change(result, seat) == if seat == who { total(marks) - total(old marks) } else { 0 }
+  }
+
+  var kept = List<Mark>(), records = List<Record>(), standing = total(marks)
+  for at, mark in marks {
+    invariant kept == lasting(marks[..at], night)
+    invariant every seat in 0..seats {
+      total_change(records, seat)
+        == if seat == who {
+          kept.sum(one => Int(one.points)) - marks[..at].sum(one => Int(one.points))
+        } else {
+          0
+        }
+    }
+
+    if mark.expires > night {
+      kept.push(mark)
+    } else {
+      standing -= mark.points
+      records.push(Record { who, event: :expired(mark), mark: none, standing })
+    }
+  }
+
+  marks = kept
+  records
+}
+
+// Records an event, and gives the mark that the policy calls for.
+pub fn Ledger.record(edit self, who: Seat, event: Event) {
+  proved require event is not :expired(_)
+
+  mark = @mark_for(who, event)
+  if mark is some(given) { @board.marks[who].push(given) }
+  @records.push(Record { who, event, mark, standing: @board.standing(who) })
+}
+
+fn Ledger.mark_for(self, who: Seat, event: Event) -> Mark? {
+  at = try @policy.rule_for(try event.act())
+  rule = @policy.rules[at]
+  if rule.points == 0 { return none }
+
+  Mark {
+    night: @night,
+    event: @records.size,
+    policy: @policy.from_night,
+    rule: at,
+    points: rule.points,
+    // A visitor's marks leave with them, so that the bed's next guest starts clean.
+    expires: @night + if is_resident(who) { rule.lasts } else { 1 },
+    is_for_fault: event.is_fault(),
+  }
+}
