@@ -1,0 +1,32 @@
+import ./seats { is_resident }
+
+test "every resident asks and is asked equally often, and nobody meets themselves" (
+  seed: u32,
+  night: u8,
+) {
+  schedule = draw(seed, night)
+  expect schedule.encounters.all(encounter => encounter.asked != encounter.asker)
+  expect schedule.watches.all(watch => watch.watcher != watch.neighbor)
+  expect Set.of(schedule.watches.map(watch => watch.watcher)).size == schedule.watches.size
+
+  local = schedule.encounters.filter(one => is_resident(one.asked) and is_resident(one.asker))
+  for seat in 0..seats {
+    theirs = if is_resident(seat) { local } else { schedule.encounters }
+    expect theirs.count(encounter => encounter.asked == seat) == rounds
+    expect theirs.count(encounter => encounter.asker == seat) == rounds
+  }
+}
+
+test "a schedule depends on the seed and the night" {
+  expect draw(7, 1) == draw(7, 1)
+  expect draw(7, 1).encounters != draw(7, 2).encounters
+  expect draw(7, 1).encounters != draw(8, 1).encounters
+}
+
+test "about 4% of names and choices are misread, and 70% of meetings are witnessed" {
+  all = List.filled_by(100, night => draw(7, night).encounters).join([])
+  expect all.size == 30_000
+  expect 1_100 < all.count(encounter => encounter.misreads_name) < 1_300
+  expect 1_100 < all.count(encounter => encounter.misreads_choice) < 1_300
+  expect 20_700 < all.count(encounter => encounter.is_witnessed) < 21_300
+}
