@@ -5,6 +5,8 @@ import ./seats { Seat }
 
 pub type Choice = helped | refused
 
+pub fn Choice.opposite(self) -> Choice { if self is :helped { :refused } else { :helped } }
+
 // They were asked for help. The standings are those on the town's board just before.
 pub data Meeting {
   asker: Seat,
@@ -34,7 +36,13 @@ pub data Mark {
   is_for_fault: Bool,
 }
 
-pub type Event = was_asked(Meeting) | made_report(Report) | was_reported(Report) | expired(Mark)
+pub type Event =
+  was_asked(Meeting)
+  | made_report(Report)
+  | was_reported(Report)
+  | expired(Mark)
+  | copied(Seat)
+  | had_whim
 
 // Returns what the town makes of an event, or none if it's nothing that a rule could judge.
 pub fn Event.act(self) -> Act? {
@@ -46,7 +54,7 @@ pub fn Event.act(self) -> Act? {
     }
     :made_report(report) => report.act(:made_report)
     :was_reported(report) => report.act(:was_reported)
-    :was_asked(_) | :expired(_) => none
+    :was_asked(_) | :expired(_) | :copied(_) | :had_whim => none
   }
 }
 
@@ -60,7 +68,7 @@ pub fn Event.is_fault(self) -> Bool {
     :was_asked(meeting) => meeting.true_basis() is :fair
     :made_report(report) => report.basis is :lie
     :was_reported(report) => report.basis is :fair
-    :expired(_) => false
+    :expired(_) | :copied(_) | :had_whim => false
   }
 }
 

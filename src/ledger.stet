@@ -74,6 +74,7 @@ pub type Ledger {
 // Starts a night by removing the marks whose time is up.
 pub fn Ledger.open(night: Int, take policy: Policy, opening: Board) -> Ledger {
   claim result.night == night and result.policy == policy and result.opening == opening
+  claim every record in result.records { record.event is :expired(_) }
   claim every seat in 0..seats {
     result.board.marks[seat] == lasting(opening.marks[seat], night)
   }

@@ -1,0 +1,210 @@
+// One night in one town. It uses no clock and no chance, so the same inputs give the same night.
+import ./events { Choice, Meeting, Report }
+import ./ledger { Board, is_lawful, Ledger, Record, total_change }
+import ./mind { Glimpse, Mind, Sight, Strategy }
+import ./policy { Policy, repute }
+import ./schedule { Encounter, Schedule }
+import ./script { Script }
+import ./seats { beds, is_resident, residents, Seat, seats }
+
+const cost_of_helping = 1
+const worth_of_help = 5
+
+pub data Population { board: Board, minds: [Mind; residents] }
+
+// Every town starts with this pattern of houses, repeated around the ring.
+const founders: [Strategy; 6] = [
+  :discerner,
+  :helper,
+  :discerner,
+  :freeloader,
+  :discerner,
+  :opportunist,
+]
+
+pub fn Population.new() -> Population {
+  var minds = [Mind.new(:helper); residents]
+  for at, edit mind in minds { mind = Mind.new(founders[at % founders.size]) }
+  Population { board: Board.new(), minds }
+}
+
+// The visitor in each bed.
+pub type Guests = [Script?; beds]
+
+pub fn is_present(guests: Guests, seat: Seat) -> Bool {
+  is_resident(seat) or guests[seat - residents] is not none
+}
+
+fn takes_place(guests: Guests, encounter: Encounter) -> Bool {
+  claim if is_resident(encounter.asked) and is_resident(encounter.asker) { result }
+
+  is_present(guests, encounter.asked) and is_present(guests, encounter.asker)
+}
+
+// The meetings and misunderstandings that some records tell of.
+spec fn luck_in(records: [Record]) -> [Encounter] {
+  records.flat_map(record => match record.event {
+    :was_asked(meeting) => [
+      Encounter {
+        asked: record.who,
+        asker: meeting.asker,
+        misreads_name: meeting.misread_name,
+        misreads_choice: meeting.seen_as != meeting.choice,
+        is_witnessed: meeting.is_witnessed,
+      },
+    ]
+    else => []
+  })
+}
+
+// The people of a town, while a night is under way.
+type Crowd {
+  minds: [Mind; residents],
+  guests: Guests,
+  times_asked: [Size; seats] = [0; seats],
+  earnings: [Int; seats] = [0; seats],
+}
+
+pub data Outcome { population: Population, records: List<Record>, earnings: [Int; seats] }
+
+pub fn play(town: Population, policy: Policy, guests: Guests, schedule: Schedule) -> Outcome
+    uses nothing {
+  claim never uses Mind.true_strategy
+
+  // The records account for every change in a standing, and each has the mark that the rules give.
+  claim every seat in 0..seats {
+    result.population.board.standing(seat)
+      == town.board.standing(seat) + total_change(result.records, seat)
+  }
+
+  claim every at, record in result.records { is_lawful(record, at, schedule.night, policy) }
+
+  // The town meets just the luck that was drawn, in order, apart from that of its empty beds.
+  claim luck_in(result.records) == schedule.encounters.filter(one => takes_place(guests, one))
+
+  var ledger = Ledger.open(schedule.night, policy, town.board)
+  var crowd = Crowd { minds: town.minds, guests }
+  for at, encounter in schedule.encounters {
+    invariant luck_in(ledger.records)
+      == schedule.encounters[..at].filter(one => takes_place(guests, one))
+
+    if takes_place(guests, encounter) { crowd.meet(edit ledger, encounter) }
+  }
+
+  crowd.reflect(edit ledger, schedule)
+  Outcome {
+    population: Population { board: ledger.board, minds: crowd.minds },
+    records: ledger.records,
+    earnings: crowd.earnings,
+  }
+}
+
+fn Crowd.meet(edit self, edit ledger: Ledger, encounter: Encounter) {
+  claim luck_in(ledger.records) == luck_in(old ledger.records) + [encounter]
+
+  (asked, asker) = (encounter.asked, encounter.asker)
+  (own_standing, asker_standing) = (ledger.board.standing(asked), ledger.board.standing(asker))
+  name = repute(asker_standing)
+  sight = Sight {
+    own_standing,
+    asker_name: if encounter.misreads_name { name.opposite() } else { name },
+  }
+
+  choice = @choose(asked, asker, sight)
+  meeting = Meeting {
+    asker,
+    own_standing,
+    asker_standing,
+    misread_name: encounter.misreads_name,
+    choice,
+    seen_as: if encounter.misreads_choice { choice.opposite() } else { choice },
+    is_witnessed: encounter.is_witnessed,
+    is_wrongful_shunning: choice is :refused
+      and is_resident(asker)
+      and ledger.board.is_wronged(asker),
+  }
+
+  ledger.record(asked, :was_asked(meeting))
+  @settle(asked, meeting, ledger.night)
+  if @would_report(meeting) { record_report(edit ledger, asked, meeting) }
+}
+
+fn Crowd.script(self, seat: Seat) -> read Script {
+  @guests[seat - residents] else panic("nobody meets an empty bed")
+}
+
+fn Crowd.choose(self, asked: Seat, asker: Seat, sight: Sight) -> Choice {
+  if is_resident(asked) { return @minds[asked].choose(asker, sight) }
+  @script(asked).choose(@times_asked[asked], sight.asker_name)
+}
+
+// Earnings follow what really happened, and memories what seemed to.
+fn Crowd.settle(edit self, asked: Seat, meeting: Meeting, night: Int) {
+  @times_asked[asked] += 1
+  if meeting.choice is :helped {
+    @earnings[asked] -= cost_of_helping
+    @earnings[meeting.asker] += worth_of_help
+  }
+
+  if is_resident(meeting.asker) {
+    @minds[meeting.asker].remember(asked, night, meeting.seen_as)
+  }
+}
+
+fn Crowd.would_report(self, meeting: Meeting) -> Bool {
+  if not is_resident(meeting.asker) { return @script(meeting.asker).would_report(meeting.seen_as) }
+
+  meeting.seen_as is :refused
+    and @minds[meeting.asker].reports_refusal(repute(meeting.asker_standing))
+}
+
+// Both sides are judged by their standings before the meeting, so that a mark for the meeting
+// itself doesn't change which rule covers its report.
+fn record_report(edit ledger: Ledger, accused: Seat, meeting: Meeting) {
+  basis = meeting.true_basis()
+  ledger.record(meeting.asker, :made_report(Report {
+    other: accused,
+    own_standing: meeting.asker_standing,
+    other_standing: meeting.own_standing,
+    basis,
+  }))
+
+  ledger.record(accused, :was_reported(Report {
+    other: meeting.asker,
+    own_standing: meeting.own_standing,
+    other_standing: meeting.asker_standing,
+    basis,
+  }))
+}
+
+// At dawn, watchers copy the neighbors who did better, and one resident has a whim.
+fn Crowd.reflect(edit self, edit ledger: Ledger, schedule: Schedule) {
+  claim luck_in(ledger.records) == luck_in(old ledger.records)
+
+  for watch in schedule.watches {
+    if is_present(@guests, watch.neighbor)
+        and @earnings[watch.neighbor] > @earnings[watch.watcher]
+        and @minds[watch.watcher].imitate(glimpses_of(watch.neighbor, ledger.records)) {
+      ledger.record(watch.watcher, :copied(watch.neighbor))
+    }
+  }
+
+  whim = schedule.whim
+  if @minds[whim.resident].adopt(whim.strategy) { ledger.record(whim.resident, :had_whim) }
+  for edit mind in @minds { mind.sleep(schedule.night) }
+}
+
+// What a watcher saw of a neighbor's meetings, which is the board and how each choice looked.
+fn glimpses_of(neighbor: Seat, records: [Record]) -> List<Glimpse> {
+  records.filter_map(record => {
+    if record.who != neighbor { return none }
+    :was_asked(meeting) = record.event else return none
+    Glimpse {
+      sight: Sight {
+        own_standing: meeting.own_standing,
+        asker_name: repute(meeting.asker_standing),
+      },
+      seen_as: meeting.seen_as,
+    }
+  })
+}
