@@ -5,7 +5,9 @@ import ./seats { Seat }
 
 pub type Choice = helped | refused
 
-pub fn Choice.opposite(self) -> Choice { if self is :helped { :refused } else { :helped } }
+pub fn Choice.opposite(self) -> Choice {
+  if self is :helped { :refused } else { :helped }
+}
 
 // They were asked for help. The standings are those on the town's board just before.
 pub data Meeting {
@@ -37,7 +39,7 @@ pub data Mark {
 }
 
 pub type Event =
-  was_asked(Meeting)
+  | was_asked(Meeting)
   | made_report(Report)
   | was_reported(Report)
   | expired(Mark)
@@ -74,7 +76,10 @@ pub fn Event.is_fault(self) -> Bool {
 
 // Returns what a report of this meeting would rest on.
 pub fn Meeting.true_basis(self) -> Basis {
-  if @choice is :helped { return if @seen_as is :helped { :lie } else { :misunderstanding } }
+  if @choice is :helped {
+    return if @seen_as is :helped { :lie } else { :misunderstanding }
+  }
+
   if repute(@asker_standing) is :bad { return :justified_refusal }
   if @misread_name { :misunderstanding } else { :fair }
 }

@@ -15,7 +15,9 @@ pub fn repute(standing: Int) -> Repute {
   if standing < 0 { :bad } else { :good }
 }
 
-pub fn Repute.opposite(self) -> Repute { if self is :good { :bad } else { :good } }
+pub fn Repute.opposite(self) -> Repute {
+  if self is :good { :bad } else { :good }
+}
 
 // What the town believes that someone did, and the names that they and the other party had then.
 // It's all that a rule can go by.

@@ -1,8 +1,10 @@
 // The stored data, and the rules that every change to it follows.
 import server/saved_state { Tx }
 import server/store
+import ./policy { Policy, Rules }
 
 pub const max_nights = 100
+pub const max_towns = 12
 
 pub type Name = Text where 1 <= it.char_count() <= 60 and not it.is_blank()
 pub type NightCount = Int where 1 <= it <= max_nights
@@ -22,7 +24,9 @@ pub data Terms {
   is_seed_chosen: Bool,
 }
 
-pub data Tournament { terms: Terms }
+pub data Tournament { terms: Terms, nights_played: Size = 0 }
+
+pub fn Tournament.next_night(self) -> Int { @nights_played + 1 }
 
 pub data TournamentIndexes { host: store.Index<Text> }
 
@@ -30,19 +34,58 @@ pub TournamentIndexes is store.Indexes<Text, Tournament> {
   fn add_keys(edit self, _id: Text, tournament: Tournament) { @host.add(tournament.terms.host) }
 }
 
+pub data Town { tournament: Text, governor: Text, name: Name }
+
+pub data TownIndexes { tournament: store.Index<Text>, entry: store.Index<(Text, Text)> }
+
+pub TownIndexes is store.Indexes<Text, Town> {
+  fn add_keys(edit self, _id: Text, town: Town) {
+    @tournament.add(town.tournament)
+    @entry.add_unique((town.tournament, town.governor))
+  }
+}
+
+pub data Lawbook { rules: Rules }
+
 pub type State {
   pub tournaments: store.Table<Text, Tournament, store.InMemory, TournamentIndexes> = store.Table(),
+  pub towns: store.Table<Text, Town, store.InMemory, TownIndexes> = store.Table(),
+
+  // By town, and the night from which the rules apply.
+  pub lawbooks: store.Table<(Text, Int), Lawbook, store.OnDisk> = store.Table(),
 }
 
 pub State is store.Tables
 
 pub const database = saved_state.Database<State>.new()
 
+pub fn State.tournament_of(self, town: Town) -> Tournament {
+  @tournaments.get(town.tournament) else panic("tournaments are never removed")
+}
+
+pub fn State.towns_in(self, tournament_id: Str) -> List<(Text, Town)> {
+  @towns.all_with_key(it => it.tournament, tournament_id).map(row => (row.key(), row.value()))
+}
+
+// The town that a player governs in a tournament, with its id.
+pub fn State.town_of(self, tournament_id: Str, player: Str) -> (Text, Town)? {
+  @towns.find(it => it.entry, (tournament_id, player))
+}
+
+// A town's policies that start on or before a night, oldest first.
+pub fn State.policies_through(self, town_id: Str, night: Int) -> List<Policy> {
+  @lawbooks.all()
+    .under(town_id)
+    .through((town_id, night))
+    .map(row => Policy { from_night: row.key().1, rules: row.value().rules })
+}
+
 pub State is saved_state.Stored {
   keeps_members = true
 
   fn rules(before: State, after: State, edit tx: Tx) {
-    State { tournaments } = after  // A new table won't compile until it's listed here.
+    // A new table won't compile until it's listed here.
+    State { tournaments, towns, lawbooks } = after
 
     terms_are_fixed = tournaments.all_changes(before.tournaments, (_, was, now) => match was {
       some(earlier) => now?.terms == some(earlier.terms)
@@ -55,6 +98,38 @@ pub State is saved_state.Stored {
       "a player hosts at most 200 tournaments",
       tournaments.count_by(it => it.host, tx.user_id) <= 200,
       message: "You have hosted too many tournaments.",
+    )
+
+    towns_are_kept = towns.all_changes(before.towns, (_, was, now) => match (was, now) {
+      (none, some(town)) => town.governor == tx.user_id and tournaments.has(town.tournament)
+      (some(earlier), some(town)) => {
+        town.governor == earlier.governor and town.tournament == earlier.tournament
+      }
+      (_, none) => false
+    })
+
+    tx.guard_rule("a town stays with its founder, in its tournament", towns_are_kept)
+
+    tx.guard_rule(
+      "a tournament has at most 12 towns",
+      towns.all_new_values(
+        before.towns,
+        town => town.tournament,
+        id => { towns.count_by(it => it.tournament, id) <= max_towns },
+      ),
+      message: "This tournament is full.",
+    )
+
+    only_own_future = lawbooks.all_changes(before.lawbooks, ((town_id, night), _, _) => {
+      towns.get(town_id) is some(town)
+        and town.governor == tx.user_id
+        and tournaments.get(town.tournament) is some(tournament)
+        and night > tournament.nights_played
+    })
+
+    tx.guard_rule(
+      "only a governor writes a town's rules, and only for nights to come",
+      only_own_future,
     )
   }
 }

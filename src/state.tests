@@ -7,10 +7,13 @@ fn hosted_by(host: Str) -> Tournament {
   }
 }
 
-// Ann hosts the tournament "cup".
+fn town_of(governor: Str) -> Town { Town { tournament: "cup", governor, name: "Elm" } }
+
+// Ann hosts the tournament "cup", in which Bo governs "elm".
 fn sample() -> State {
   var state = State {}
   state.tournaments.insert("cup", hosted_by("ann"))
+  state.towns.insert("elm", town_of("bo"))
   state
 }
 
@@ -34,5 +37,21 @@ test "a player hosts at most 200 tournaments" {
   count = each(200, 201)
   expect (count == 200) == is_allowed(sample(), "bo", state => {
     for i in 0..count { state.tournaments.insert("{i}", hosted_by("bo")) }
+  })
+}
+
+test "a town stays with its founder, in its tournament" {
+  expect is_allowed(sample(), "cy", state => state.towns.insert("oak", town_of("cy")))
+  expect not is_allowed(sample(), "ann", state => state.towns.insert("oak", town_of("cy")))
+  expect not is_allowed(sample(), "cy", state => state.towns.put("elm", town_of("cy")))
+  expect not is_allowed(sample(), "bo", state => state.towns.remove("elm"))
+}
+
+test "only a governor writes a town's rules, and only for nights to come" {
+  var before = sample()
+  _ = before.tournaments.update("cup", cup => { cup.nights_played = 1 })
+  (writer, night) = (each("ann", "bo", ""), each(1, 2))
+  expect (writer == "bo" and night == 2) == is_allowed(before, writer, state => {
+    state.lawbooks.put(("elm", night), Lawbook { rules: [] })
   })
 }

@@ -1,0 +1,63 @@
+// The routes by which a player founds a town and writes its rules.
+import error
+import json { Json }
+import server/http { Created, Reply, Request, Response, SignedIn }
+import server/verbs { Verbs }
+import ./policy { Rule, Rules }
+import ./state { database, Lawbook, Name, State, Town }
+
+pub fn add_routes(edit router: http.Router<Text>) {
+  router.write("POST /tournaments/:id/towns", found)
+  router.read("GET /towns/:id", show)
+  router.write("PUT /towns/:id/rules", rewrite_rules)
+}
+
+data PolicyView is Json { from_night: Int, rules: List<Rule> }
+data TownView is Json { id: Text, tournament: Text, name: Text, policies: List<PolicyView> }
+
+// Rivals see a policy only once it has been in force.
+fn view(state: State, id: Str, viewer: Str) -> TownView {
+  town = error.found(state.towns.get(id))
+  tournament = state.tournament_of(town)
+  last_night = if viewer == town.governor {
+    tournament.next_night()
+  } else {
+    tournament.nights_played
+  }
+
+  policies = state.policies_through(id, last_night)
+    .map(policy => PolicyView { from_night: policy.from_night, rules: policy.rules })
+
+  TownView { id, tournament: town.tournament, name: town.name, policies }
+}
+
+fn show(caller: SignedIn<Text>, request: Request, id: Str) -> TownView {
+  database.read(request, state => view(state, id, caller.id))
+}
+
+data NewTown is Json { name: Name, rules: Rules }
+
+fn found(caller: SignedIn<Text>, request: Request, id: Str, new: NewTown) -> Response {
+  database.write(request, caller, (state, tx) => {
+    tournament = error.found(state.tournaments.get(id))
+    if state.town_of(id, tx.user_id) is not none { fail error.conflict(code: "already_entered") }
+
+    town_id = tx.new_id()
+    state.towns.insert(town_id, Town { tournament: id, governor: tx.user_id, name: new.name })
+    state.lawbooks.put((town_id, tournament.next_night()), Lawbook { rules: new.rules })
+    Created(view(state, town_id, tx.user_id)).respond()
+  })
+}
+
+data NewRules is Json { rules: Rules }
+
+fn rewrite_rules(caller: SignedIn<Text>, request: Request, id: Str, new: NewRules) -> Response {
+  database.write(request, caller, (state, tx) => {
+    town = error.found(state.towns.get(id))
+    if town.governor != tx.user_id { fail error.forbidden(code: "not_governor") }
+
+    from_night = state.tournament_of(town).next_night()
+    state.lawbooks.put((id, from_night), Lawbook { rules: new.rules })
+    http.json_of(200, PolicyView { from_night, rules: new.rules })
+  })
+}
