@@ -10,6 +10,7 @@ import server/members
 import server/saved_state
 import server/saved_state_disk
 import ./accounts
+import ./nightfall
 import ./state { database }
 import ./tournaments
 import ./towns
@@ -18,6 +19,7 @@ fn add_routes(edit router: http.Router<Text>) {
   accounts.add_routes(edit router)
   tournaments.add_routes(edit router)
   towns.add_routes(edit router)
+  nightfall.run_in_background(edit router)
   router.health("/healthz", () => true)
 }
 

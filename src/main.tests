@@ -1,7 +1,7 @@
 // These tests run the real server on a simulated network, disk and clock.
 import json
 import tasks
-import server/scenarios { Reply, TestClient, anonymous, as_user, wait }
+import server/scenarios { Reply, TestClient, anonymous, as_user, kill, start, wait }
 
 with scenarios
 
@@ -95,6 +95,100 @@ test "a tournament has room for 12 towns" {
       wait(1h)  // Sign-ups are rate limited.
       expect try_to_found(sign_up("player{i}"), cup, fair).status()
         == if i <= 12 { 201 } else { 409 }
+    }
+  })
+}
+
+// Starts a tournament, and waits a minute, so that each whole hour from now is just after a night.
+fn begin(player: TestClient, cup: Str) {
+  expect player.post("{cup}/start", "").status() == 200
+  wait(1m)
+}
+
+test "only its host starts a tournament, once, and nobody enters after that" {
+  with_server(() => {
+    (ann, bo) = (sign_up("ann"), sign_up("bo"))
+    cup = host(ann, 3)
+    expect ann.post("{cup}/start", "").contains("no_towns")
+
+    _ = found(bo, cup, fair)
+    expect bo.post("{cup}/start", "").status() == 403
+    begin(ann, cup)
+    expect ann.post("{cup}/start", "").contains("already_started")
+    expect try_to_found(ann, cup, fair).contains("already_started")
+  })
+}
+
+test "nights fall on time until the last, and towns with the same rules tie" {
+  with_server(() => {
+    (ann, bo, cy) = (sign_up("ann"), sign_up("bo"), sign_up("cy"))
+    cup = host(ann, 5)
+    (cruel, _, _) = (found(ann, cup, harsh), found(bo, cup, fair), found(cy, cup, fair))
+    begin(ann, cup)
+    for night in 0..=5 {
+      expect bo.get(cup).int_at("nights_played") == night
+      wait(1h)
+    }
+
+    ended = bo.get(cup)
+    expect ended.text_at("phase") == "finished" and ended.int_at("nights_played") == 5
+    expect [0, 1, 2].map(i => ended.int_at("towns.{i}.rank")) == [1, 1, 3]
+    expect cruel.ends_with(ended.text_at("towns.2.id"))
+    expect rewrite(ann, cruel, fair).contains("finished")
+  })
+}
+
+test "a drawn seed is secret until the end, and the newest tournament is listed first" {
+  with_server(() => {
+    ann = sign_up("ann")
+    older = host(ann, 1)
+    wait(1s)
+    cup = "/tournaments/{ann.post("/tournaments", `{"name":"Secret","nights":1}`).text_at("id")}"
+    _ = found(ann, cup, fair)
+    begin(ann, cup)
+    first = ann.get("/tournaments?limit=1")
+    expect first.text_at("tournaments.0.name") == "Secret" and not first.body.contains("seed")
+    expect older.ends_with(
+      ann.get("/tournaments?from={first.text_at("next")}").text_at("tournaments.0.id")
+    )
+
+    wait(24h)
+    expect ann.get(cup).int_at("seed") >= 0
+  })
+}
+
+test "a host runs at most 5 tournaments at once" {
+  with_server(() => {
+    ann = sign_up("ann")
+    cups = List.filled_by(6, _ => host(ann, 1))
+    for cup in cups { _ = found(ann, cup, fair) }
+    expect cups.map(cup => ann.post("{cup}/start", "").status()) == [200, 200, 200, 200, 200, 409]
+    wait(61m)
+    begin(ann, cups[5])
+  })
+}
+
+test "whatever fails, each night is played once, and missed nights are made up" {
+  set_time_limit(5m)
+  with_server(() => {
+    (ann, bo) = (sign_up("ann"), sign_up("bo"))
+    (calm, stormy) = (host(ann, 2), host(ann, 2))
+    for cup in [calm, stormy] { _ = (found(ann, cup, fair), found(bo, cup, harsh)) }
+    begin(ann, calm)
+    wait(2h)
+
+    begin(ann, stormy)
+    wait(58m)
+    simulate(() => wait(2m))
+    kill()
+    wait(3h)
+    start([])
+    wait(1m)
+
+    (expected, got) = (ann.get(calm), ann.get(stormy))
+    expect got.int_at("nights_played") == 2
+    for i in 0..2 {
+      expect got.int_at("towns.{i}.score") == expected.int_at("towns.{i}.score")
     }
   })
 }

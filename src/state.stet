@@ -1,7 +1,10 @@
 // The stored data, and the rules that every change to it follows.
 import server/saved_state { Tx }
 import server/store
+import ./ledger { Record }
+import ./night { Population }
 import ./policy { Policy, Rules }
+import ./summary { Summary, Tally }
 
 pub const max_nights = 100
 pub const max_towns = 12
@@ -24,17 +27,36 @@ pub data Terms {
   is_seed_chosen: Bool,
 }
 
-pub data Tournament { terms: Terms, nights_played: Size = 0 }
+// A running tournament has the time at which its next night falls.
+pub type Phase = open | running(Moment) | finished
+
+pub data Tournament { terms: Terms, phase: Phase = :open, nights_played: Size = 0 }
+
+// Returns the phase that follows the start, or a night, at this time.
+pub fn Tournament.phase_after(self, time: Moment) -> Phase {
+  if @nights_played == @terms.nights { return :finished }
+  :running(time + Duration.from_seconds(@terms.night_seconds))
+}
 
 pub fn Tournament.next_night(self) -> Int { @nights_played + 1 }
 
-pub data TournamentIndexes { host: store.Index<Text> }
-
-pub TournamentIndexes is store.Indexes<Text, Tournament> {
-  fn add_keys(edit self, _id: Text, tournament: Tournament) { @host.add(tournament.terms.host) }
+pub data TournamentIndexes {
+  host: store.Index<Text>,
+  running_host: store.Index<Text>,
+  dusk: store.Due,
 }
 
-pub data Town { tournament: Text, governor: Text, name: Name }
+pub TournamentIndexes is store.Indexes<Text, Tournament> {
+  fn add_keys(edit self, _id: Text, tournament: Tournament) {
+    @host.add(tournament.terms.host)
+    if tournament.phase is :running(dusk) {
+      @running_host.add(tournament.terms.host)
+      @dusk.add(dusk)
+    }
+  }
+}
+
+pub data Town { tournament: Text, governor: Text, name: Name, tally: Tally = Tally {} }
 
 pub data TownIndexes { tournament: store.Index<Text>, entry: store.Index<(Text, Text)> }
 
@@ -46,6 +68,7 @@ pub TownIndexes is store.Indexes<Text, Town> {
 }
 
 pub data Lawbook { rules: Rules }
+pub data Chronicle { records: List<Record> }
 
 pub type State {
   pub tournaments: store.Table<Text, Tournament, store.InMemory, TournamentIndexes> = store.Table(),
@@ -53,6 +76,13 @@ pub type State {
 
   // By town, and the night from which the rules apply.
   pub lawbooks: store.Table<(Text, Int), Lawbook, store.OnDisk> = store.Table(),
+
+  // By town, as its last night left it.
+  pub populations: store.Table<Text, Population, store.OnDisk> = store.Table(),
+
+  // By town and night.
+  pub summaries: store.Table<(Text, Int), Summary, store.OnDisk> = store.Table(),
+  pub chronicles: store.Table<(Text, Int), Chronicle, store.OnDisk> = store.Table(),
 }
 
 pub State is store.Tables
@@ -80,12 +110,19 @@ pub fn State.policies_through(self, town_id: Str, night: Int) -> List<Policy> {
     .map(row => Policy { from_night: row.key().1, rules: row.value().rules })
 }
 
+// Whether a change played this night in this town.
+fn is_night_played(before: State, after: State, town_id: Str, night: Int) -> Bool {
+  town = after.towns.get(town_id) else return false
+  before.tournaments.get(town.tournament)?.next_night() == some(night)
+    and after.tournaments.get(town.tournament)?.nights_played == Size.of(night)
+}
+
 pub State is saved_state.Stored {
   keeps_members = true
 
   fn rules(before: State, after: State, edit tx: Tx) {
     // A new table won't compile until it's listed here.
-    State { tournaments, towns, lawbooks } = after
+    State { tournaments, towns, lawbooks, populations, summaries, chronicles } = after
 
     terms_are_fixed = tournaments.all_changes(before.tournaments, (_, was, now) => match was {
       some(earlier) => now?.terms == some(earlier.terms)
@@ -100,8 +137,16 @@ pub State is saved_state.Stored {
       message: "You have hosted too many tournaments.",
     )
 
+    tx.guard_rule(
+      "a player runs at most 5 tournaments at once",
+      tournaments.count_by(it => it.running_host, tx.user_id) <= 5,
+      message: "You have too many tournaments running.",
+    )
+
     towns_are_kept = towns.all_changes(before.towns, (_, was, now) => match (was, now) {
-      (none, some(town)) => town.governor == tx.user_id and tournaments.has(town.tournament)
+      (none, some(town)) => {
+        town.governor == tx.user_id and tournaments.get(town.tournament)?.phase is some(:open)
+      }
       (some(earlier), some(town)) => {
         town.governor == earlier.governor and town.tournament == earlier.tournament
       }
@@ -130,6 +175,36 @@ pub State is saved_state.Stored {
     tx.guard_rule(
       "only a governor writes a town's rules, and only for nights to come",
       only_own_future,
+    )
+
+    in_step = tournaments.all_changes(before.tournaments, (id, was, now) => {
+      (some(earlier), some(later)) = (was, now) else return true
+      night = earlier.next_night()
+      later.nights_played == earlier.nights_played
+        or (later.nights_played == night and after.towns_in(id).all(((town_id, _)) => {
+          chronicles.has((town_id, night)) and summaries.has((town_id, night))
+        }))
+    })
+
+    tx.guard_rule("nights are played in order, and in every town at once", in_step)
+
+    past_is_fixed = chronicles.all_changes(
+      before.chronicles,
+      ((id, night), _, _) => is_night_played(before, after, id, night),
+    )
+      and summaries.all_changes(
+        before.summaries,
+        ((id, night), _, _) => is_night_played(before, after, id, night),
+      )
+      and populations.all_changes(before.populations, (id, _, _) => {
+        towns.get(id) is some(town)
+          and tournaments.get(town.tournament) is some(tournament)
+          and is_night_played(before, after, id, tournament.nights_played)
+      })
+
+    tx.guard_rule(
+      "a town's people and history change only by playing the next night",
+      past_is_fixed,
     )
   }
 }

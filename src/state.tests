@@ -55,3 +55,33 @@ test "only a governor writes a town's rules, and only for nights to come" {
     state.lawbooks.put(("elm", night), Lawbook { rules: [] })
   })
 }
+
+fn set_nights_played(edit state: State, nights: Size) {
+  _ = state.tournaments.update("cup", cup => { cup.nights_played = nights })
+}
+
+fn add_night(edit state: State, town: Str, night: Int) {
+  state.chronicles.put((town, night), Chronicle { records: [] })
+  state.summaries.put((town, night), Summary { tally: Tally {}, fortunes: [] })
+}
+
+test "nights are played in order, and in every town at once" {
+  var before = sample()
+  before.towns.insert("oak", town_of("cy"))
+  (night, skips_oak) = (each(1, 2), each(false, true))
+  expect (night == 1 and not skips_oak) == is_allowed(before, "", state => {
+    set_nights_played(edit state, night)
+    add_night(edit state, "elm", night)
+    if not skips_oak { add_night(edit state, "oak", night) }
+  })
+}
+
+test "a town's people and history change only by playing the next night" {
+  var before = sample()
+  set_nights_played(edit before, 1)
+  add_night(edit before, "elm", 1)
+  expect not is_allowed(before, "", state => state.chronicles.remove(("elm", 1)))
+  expect not is_allowed(before, "", state => state.summaries.remove(("elm", 1)))
+  expect not is_allowed(before, "", state => add_night(edit state, "elm", 2))
+  expect not is_allowed(before, "", state => state.populations.put("elm", Population.new()))
+}

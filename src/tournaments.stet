@@ -1,23 +1,89 @@
-// The routes that create and show tournaments.
+// The routes that create, start and show tournaments.
+import error
 import json { Json }
 import server/http { Created, Reply, Request, Response, SignedIn }
 import server/verbs { Verbs }
-import ./state { database, Name, NightCount, NightSeconds, Seed, seed_count, Terms, Tournament }
+import ./state {
+  database, Name, NightCount, NightSeconds, Seed, seed_count, State, Terms, Tournament,
+}
 
-pub fn add_routes(edit router: http.Router<Text>) { router.write("POST /tournaments", create) }
+pub fn add_routes(edit router: http.Router<Text>) {
+  router.write("POST /tournaments", create)
+  router.read("GET /tournaments", list)
+  router.read("GET /tournaments/:id", show)
+  router.write("POST /tournaments/:id/start", start)
+}
 
-data TournamentView is Json { id: Text, name: Text, nights: Int, night_seconds: Int, seed: Int? }
+data Placing is Json {
+  id: Text,
+  name: Text,
+  rank: Int,
+  score: Int,
+  cooperation_rate: F64?,
+  wrongful_shunnings: Int,
+}
 
-fn view(id: Str, tournament: Tournament) -> TournamentView {
+// Best first. Towns with the same score share a rank.
+fn scoreboard(state: State, id: Str) -> List<Placing> {
+  towns = state.towns_in(id).sorted_by(((_, town)) => -town.tally.score())
+  towns.map(((town_id, town)) => Placing {
+    id: town_id,
+    name: town.name,
+    rank: 1 + towns.count(((_, other)) => other.tally.score() > town.tally.score()),
+    score: town.tally.score(),
+    cooperation_rate: town.tally.cooperation_rate(),
+    wrongful_shunnings: town.tally.wrongful_shunnings,
+  })
+}
+
+data TournamentView is Json {
+  id: Text,
+  name: Text,
+  phase: Text,
+  nights: Int,
+  nights_played: Int,
+  night_seconds: Int,
+  next_night_at: Moment?,
+  seed: Int?,
+  towns: List<Placing>,
+}
+
+fn view(state: State, id: Str, tournament: Tournament) -> TournamentView {
   terms = tournament.terms
   TournamentView {
     id,
     name: terms.name,
+    phase: match tournament.phase {
+      :open => "open"
+      :running(_) => "running"
+      :finished => "finished"
+    },
     nights: terms.nights,
+    nights_played: tournament.nights_played,
     night_seconds: terms.night_seconds,
+    next_night_at: if tournament.phase is :running(dusk) { dusk } else { none },
     // Whoever knows the seed can foresee every meeting, so either all know it or nobody does.
-    seed: if terms.is_seed_chosen { terms.seed } else { none },
+    seed: if terms.is_seed_chosen or tournament.phase is :finished { terms.seed } else { none },
+    towns: scoreboard(state, id),
   }
+}
+
+fn show(_: SignedIn<Text>, request: Request, id: Str) -> TournamentView {
+  database.read(request, state => view(state, id, error.found(state.tournaments.get(id))))
+}
+
+type PageSize = Int where 1 <= it <= 100
+data Wanted is http.Query { from: Text = "", limit: PageSize = 20 }
+data TournamentPage is Json { tournaments: List<TournamentView>, next: Text? }
+
+fn list(_: SignedIn<Text>, request: Request, wanted: Wanted) -> TournamentPage {
+  database.read(request, state => {
+    page = state.tournaments.all()
+      .reversed()
+      .page(wanted.from, wanted.limit, (id, tournament) => view(state, id, tournament))
+
+    TournamentPage { tournaments: page.items, next: page.next }
+  })
 }
 
 data NewTournament is Json {
@@ -41,6 +107,19 @@ fn create(caller: SignedIn<Text>, request: Request, new: NewTournament) -> Respo
     id = tx.new_id()
     tournament = Tournament { terms }
     state.tournaments.insert(id, tournament)
-    Created(view(id, tournament)).respond()
+    Created(view(state, id, tournament)).respond()
+  })
+}
+
+fn start(caller: SignedIn<Text>, request: Request, id: Str) -> Response {
+  database.write(request, caller, (state, tx) => {
+    var tournament = error.found(state.tournaments.get(id))
+    if tournament.terms.host != tx.user_id { fail error.forbidden(code: "not_host") }
+    if tournament.phase is not :open { fail error.conflict(code: "already_started") }
+    if state.towns_in(id).is_empty() { fail error.conflict(code: "no_towns") }
+
+    tournament.phase = tournament.phase_after(tx.now)
+    state.tournaments.put(id, tournament)
+    http.json_of(200, view(state, id, tournament))
   })
 }

@@ -40,6 +40,7 @@ data NewTown is Json { name: Name, rules: Rules }
 fn found(caller: SignedIn<Text>, request: Request, id: Str, new: NewTown) -> Response {
   database.write(request, caller, (state, tx) => {
     tournament = error.found(state.tournaments.get(id))
+    if tournament.phase is not :open { fail error.conflict(code: "already_started") }
     if state.town_of(id, tx.user_id) is not none { fail error.conflict(code: "already_entered") }
 
     town_id = tx.new_id()
@@ -56,7 +57,10 @@ fn rewrite_rules(caller: SignedIn<Text>, request: Request, id: Str, new: NewRule
     town = error.found(state.towns.get(id))
     if town.governor != tx.user_id { fail error.forbidden(code: "not_governor") }
 
-    from_night = state.tournament_of(town).next_night()
+    tournament = state.tournament_of(town)
+    if tournament.phase is :finished { fail error.conflict(code: "finished") }
+
+    from_night = tournament.next_night()
     state.lawbooks.put((id, from_night), Lawbook { rules: new.rules })
     http.json_of(200, PolicyView { from_night, rules: new.rules })
   })
