@@ -14,11 +14,13 @@ import ./nightfall
 import ./state { database }
 import ./tournaments
 import ./towns
+import ./visitors
 
 fn add_routes(edit router: http.Router<Text>) {
   accounts.add_routes(edit router)
   tournaments.add_routes(edit router)
   towns.add_routes(edit router)
+  visitors.add_routes(edit router)
   nightfall.run_in_background(edit router)
   router.health("/healthz", () => true)
 }

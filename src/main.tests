@@ -192,3 +192,54 @@ test "whatever fails, each night is played once, and missed nights are made up" 
     }
   })
 }
+
+const liar = `{"moves":["help","refuse"],"reports":"everyone"}`
+
+fn visit(player: TestClient, town: Str) -> Reply { player.post("{town}/visitors", liar) }
+
+test "a player sends three visitors a night, each to a different rival" {
+  with_server(() => {
+    players = List.filled_by(5, i => sign_up("player{i}"))
+    (ann, cup) = (players[0], host(players[0], 2))
+    places = players.map(player => found(player, cup, fair))
+    expect visit(sign_up("stranger"), places[1]).status() == 403
+    expect visit(ann, places[0]).status() == 403
+    expect ann.post("{places[1]}/visitors", `{"moves":[]}`).status() == 400
+
+    expect [1, 2, 3].map(i => visit(ann, places[i]).int_at("visitors_left")) == [2, 1, 0]
+    expect visit(ann, places[1]).contains("already_visiting")
+    expect visit(ann, places[4]).contains("no_visitors_left")
+
+    begin(ann, cup)
+    wait(1h)
+    expect visit(ann, places[4]).int_at("night") == 2
+    wait(1h)
+    expect visit(ann, places[1]).contains("finished")
+  })
+}
+
+test "when four rivals want a town's three beds at once, one is turned away" {
+  with_server(() => {
+    players = List.filled_by(5, i => sign_up("player{i}"))
+    cup = host(players[0], 2)
+    places = players.map(player => found(player, cup, fair))
+    statuses =
+      simulate(only: [], () => tasks.map_index(4, i => visit(players[i], places[4]).status()))
+    expect statuses.sorted() == [201, 201, 201, 409]
+  })
+}
+
+test "a lying visitor hurts a town that believes every report" {
+  with_server(() => {
+    (ann, bo) = (sign_up("ann"), sign_up("bo"))
+    (cup, credulous) = (host(ann, 1), `[{"when":"was_reported","points":-1}]`)
+    (_, target) = (found(ann, cup, credulous), found(bo, cup, credulous))
+    expect visit(ann, target).status() == 201
+    begin(ann, cup)
+    wait(1h)
+
+    ended = ann.get(cup)
+    expect target.ends_with(ended.text_at("towns.1.id"))
+    expect ended.int_at("towns.1.wrongful_shunnings") > ended.int_at("towns.0.wrongful_shunnings")
+  })
+}

@@ -2,7 +2,7 @@
 import server/http
 import server/jobs
 import server/saved_state { Tx }
-import ./night { Population }
+import ./night { Guests, Population }
 import ./schedule { Schedule }
 import ./seats { beds }
 import ./state { Chronicle, database, State }
@@ -34,7 +34,10 @@ fn play_in(edit state: State, town_id: Str, plan: Schedule) {
 
   policy =
     state.policies_through(town_id, plan.night).last() else panic("a town is founded with rules")
-  outcome = night.play(at_dusk, policy, [none; beds], plan)
+  var guests: Guests = [none; beds]
+  for bed, visit in state.visits_to(town_id, plan.night) { guests[bed] = visit.script }
+
+  outcome = night.play(at_dusk, policy, guests, plan)
   summed = summary.summarize(at_dusk, outcome)
 
   _ = state.towns.update(town_id, town => { town.tally = town.tally.plus(summed.tally) })

@@ -4,10 +4,13 @@ import server/store
 import ./ledger { Record }
 import ./night { Population }
 import ./policy { Policy, Rules }
+import ./script { Script }
+import ./seats { beds }
 import ./summary { Summary, Tally }
 
 pub const max_nights = 100
 pub const max_towns = 12
+pub const max_visitors_sent = 3  // by one player, for one night of a tournament
 
 pub type Name = Text where 1 <= it.char_count() <= 60 and not it.is_blank()
 pub type NightCount = Int where 1 <= it <= max_nights
@@ -70,12 +73,28 @@ pub TownIndexes is store.Indexes<Text, Town> {
 pub data Lawbook { rules: Rules }
 pub data Chronicle { records: List<Record> }
 
+// `sender` is the id of the rival's own town.
+pub data Visit { sender: Text, script: Script }
+
+pub data VisitIndexes { sender: store.Index<(Text, Int)>, route: store.Index<(Text, Text, Int)> }
+
+pub VisitIndexes is store.Indexes<(Text, Int, Int), Visit> {
+  fn add_keys(edit self, key: (Text, Int, Int), visit: Visit) {
+    (town_id, night, _) = key
+    @sender.add((visit.sender, night))
+    @route.add_unique((visit.sender, town_id, night))
+  }
+}
+
 pub type State {
   pub tournaments: store.Table<Text, Tournament, store.InMemory, TournamentIndexes> = store.Table(),
   pub towns: store.Table<Text, Town, store.InMemory, TownIndexes> = store.Table(),
 
   // By town, and the night from which the rules apply.
   pub lawbooks: store.Table<(Text, Int), Lawbook, store.OnDisk> = store.Table(),
+
+  // By town, night and bed. Beds are filled from the first.
+  pub visits: store.Table<(Text, Int, Int), Visit, store.OnDisk, VisitIndexes> = store.Table(),
 
   // By town, as its last night left it.
   pub populations: store.Table<Text, Population, store.OnDisk> = store.Table(),
@@ -110,6 +129,11 @@ pub fn State.policies_through(self, town_id: Str, night: Int) -> List<Policy> {
     .map(row => Policy { from_night: row.key().1, rules: row.value().rules })
 }
 
+// A town's visitors on one night, in the order of their beds.
+pub fn State.visits_to(self, town_id: Str, night: Int) -> List<Visit> {
+  @visits.all().under((town_id, night)).values()
+}
+
 // Whether a change played this night in this town.
 fn is_night_played(before: State, after: State, town_id: Str, night: Int) -> Bool {
   town = after.towns.get(town_id) else return false
@@ -122,7 +146,7 @@ pub State is saved_state.Stored {
 
   fn rules(before: State, after: State, edit tx: Tx) {
     // A new table won't compile until it's listed here.
-    State { tournaments, towns, lawbooks, populations, summaries, chronicles } = after
+    State { tournaments, towns, lawbooks, visits, populations, summaries, chronicles } = after
 
     terms_are_fixed = tournaments.all_changes(before.tournaments, (_, was, now) => match was {
       some(earlier) => now?.terms == some(earlier.terms)
@@ -176,6 +200,19 @@ pub State is saved_state.Stored {
       "only a governor writes a town's rules, and only for nights to come",
       only_own_future,
     )
+
+    only_rivals = visits.all_changes(before.visits, ((town_id, night, bed), was, now) => {
+      (none, some(visit)) = (was, now) else return false
+      (some(town), some(home)) = (towns.get(town_id), towns.get(visit.sender)) else return false
+      home.governor == tx.user_id
+        and visit.sender != town_id
+        and home.tournament == town.tournament
+        and tournaments.get(town.tournament)?.next_night() == some(night)
+        and 0 <= bed < beds
+        and visits.count_by(it => it.sender, (visit.sender, night)) <= max_visitors_sent
+    })
+
+    tx.guard_rule("only rivals send visitors, a few each, for the next night", only_rivals)
 
     in_step = tournaments.all_changes(before.tournaments, (id, was, now) => {
       (some(earlier), some(later)) = (was, now) else return true

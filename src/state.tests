@@ -85,3 +85,25 @@ test "a town's people and history change only by playing the next night" {
   expect not is_allowed(before, "", state => add_night(edit state, "elm", 2))
   expect not is_allowed(before, "", state => state.populations.put("elm", Population.new()))
 }
+
+fn visit_from(sender: Str) -> Visit { Visit { sender, script: Script { moves: [:help] } } }
+
+test "only rivals send visitors, a few each, for the next night" {
+  var before = sample()
+  for name in ["cy", "di", "ed", "flo"] { before.towns.insert(name, town_of(name)) }
+  before.towns.insert("far", Town { tournament: "another", governor: "bo", name: "Far" })
+
+  (user, sender) = (each("bo", "cy"), each("elm", "cy", "far"))
+  (night, bed) = (each(0, 1, 2), each(2, 3))
+  expect (user == "bo" and sender == "elm" and night == 1 and bed == 2)
+    == is_allowed(before, user, state => {
+      state.visits.insert(("cy", night, bed), visit_from(sender))
+    })
+
+  count = each(3, 4)
+  expect (count == 3) == is_allowed(before, "bo", state => {
+    for town in ["cy", "di", "ed", "flo"][..count] {
+      state.visits.insert((town, 1, 0), visit_from("elm"))
+    }
+  })
+}
