@@ -83,3 +83,12 @@ pub fn Meeting.true_basis(self) -> Basis {
   if repute(@asker_standing) is :bad { return :justified_refusal }
   if @misread_name { :misunderstanding } else { :fair }
 }
+
+pub fn Event.other_party(self) -> Seat? {
+  match self {
+    :was_asked(meeting) => meeting.asker
+    :made_report(report) | :was_reported(report) => report.other
+    :copied(neighbor) => neighbor
+    :expired(_) | :had_whim => none
+  }
+}
