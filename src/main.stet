@@ -10,6 +10,7 @@ import server/members
 import server/saved_state
 import server/saved_state_disk
 import ./accounts
+import ./history
 import ./nightfall
 import ./state { database }
 import ./tournaments
@@ -21,6 +22,7 @@ fn add_routes(edit router: http.Router<Text>) {
   tournaments.add_routes(edit router)
   towns.add_routes(edit router)
   visitors.add_routes(edit router)
+  history.add_routes(edit router)
   nightfall.run_in_background(edit router)
   router.health("/healthz", () => true)
 }

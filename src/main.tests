@@ -2,6 +2,7 @@
 import json
 import tasks
 import server/scenarios { Reply, TestClient, anonymous, as_user, kill, start, wait }
+import ./stories { Story }
 
 with scenarios
 
@@ -241,5 +242,88 @@ test "a lying visitor hurts a town that believes every report" {
     ended = ann.get(cup)
     expect target.ends_with(ended.text_at("towns.1.id"))
     expect ended.int_at("towns.1.wrongful_shunnings") > ended.int_at("towns.0.wrongful_shunnings")
+  })
+}
+
+fn events_of(reader: TestClient, town: Str, night: Int) -> List<Story> {
+  json.decode<List<Story>>(reader.get("{town}/nights/{night}").json_at("events"))
+}
+
+// This audits a town as a player could, from the replies alone.
+test "every change in standing traces to one event and one rule, across a rewrite and a restart" {
+  with_server(() => {
+    (ann, bo) = (sign_up("ann"), sign_up("bo"))
+    cup = host(ann, 4)
+    (elm, _) = (found(ann, cup, fair), found(bo, cup, harsh))
+    expect visit(bo, elm).status() == 201
+    begin(ann, cup)
+    wait(1h)
+    first_night = ann.get("{elm}/nights/1").body
+    expect rewrite(ann, elm, `[{"when":"was_reported","points":-1,"lasts":1}]`).int_at("from_night")
+      == 2
+    kill()
+    start([])
+    wait(3h)
+    expect ann.get("{elm}/nights/1").body == first_night
+
+    var standings = Map<Text, Int>(), marks = Map<Text, Story>()
+    for night in 1..=4 {
+      for story in events_of(bo, elm, night) {
+        standings.get_or_insert(story.who, 0) += story.change?.points else 0
+        expect standings.get(story.who) == some(story.standing)
+        change = story.change else continue
+        expect json.encode(change.rule) == bo.get(elm)
+          .json_at("policies.{change.policy_from_night - 1}.rules.{change.rule_number - 1}")
+
+        if story.kind == "expired" {
+          given = marks.swap_remove(change.marked_at) else panic("no such mark")
+          expect given.who == story.who and given.change?.points == some(-change.points)
+          expect change.expires_on_night == night
+        } else {
+          expect change.marked_at == story.id and change.policy_from_night == min(night, 2)
+          expect change.rule.when.name == story.kind and change.rule.points == change.points
+          marks[story.id] = story
+        }
+      }
+    }
+
+    expect marks.size > 0 and marks.all((id, _) => id.starts_with("4."))
+  })
+}
+
+test "a night's figures agree with its events, and a resident's history with the town's" {
+  with_server(() => {
+    (ann, bo) = (sign_up("ann"), sign_up("bo"))
+    cup = host(ann, 2)
+    (elm, oak) = (found(ann, cup, harsh), found(bo, cup, fair))
+    begin(ann, cup)
+    wait(1h)
+    expect visit(ann, oak).status() == 201
+    expect bo.get("{oak}/nights/2").status() == 404
+    wait(1h)
+    expect oak != elm and elm.ends_with(bo.get("{oak}/nights/2").text_at("visitors.0.sent_by"))
+
+    told = events_of(ann, elm, 2)
+    helps = told.count(story => story.text.starts_with("{story.who} helped"))
+    wrongs = told.filter(story => story.text.ends_with("wrongly shunned."))
+    nights = ann.get("{elm}/nights")
+    expect nights.int_at("nights.1.score") == helps - wrongs.size
+    rate = nights.json_at("nights.1.cooperation_rate").to_float() else panic("no rate")
+    expect (rate - F64(helps) / 240.0).abs() < 0.00051
+    expect ann.get(cup).int_at("towns.1.score")
+      == nights.int_at("nights.0.score") + nights.int_at("nights.1.score")
+
+    victim = nights.text_at("nights.1.wrongly_shunned.0.name")
+    expect nights.int_at("nights.1.wrongly_shunned.0.times")
+      == wrongs.count(story => story.other == some(victim))
+
+    latest = ann.get("{elm}/residents/{victim.lower_ascii()}?limit=1")
+    theirs = json.decode<List<Story>>(latest.json_at("nights.0.events"))
+    expect theirs.filter(story => story.who == victim) == told.filter(story => story.who == victim)
+    expect wrongs.all(story => theirs.has(story) or story.other != some(victim))
+    expect ann.get("{elm}/residents/{victim}?from={latest.text_at("next")}")
+        .int_at("nights.0.night")
+      == 1
+    expect ann.get("{elm}/residents/Visitor-1").status() == 404
   })
 }
