@@ -1,6 +1,8 @@
 // These tests run the real server on a simulated network, disk and clock.
 import json
 import tasks
+import server/access_test { Customer }
+import server/request_search
 import server/scenarios { Reply, TestClient, anonymous, as_user, kill, start, wait }
 import ./stories { Story }
 
@@ -326,4 +328,36 @@ test "a night's figures agree with its events, and a resident's history with the
       == 1
     expect ann.get("{elm}/residents/Visitor-1").status() == 404
   })
+}
+
+// A player and their rival, with one tournament that has had a night and one that's still open.
+fn set_up_customer(name: Str) -> Customer {
+  (player, rival) = (sign_up(name), sign_up("{name}rival"))
+  cup = host(player, 2)
+  (home, away) = (found(player, cup, fair), found(rival, cup, harsh))
+  expect visit(player, away).status() == 201
+  begin(player, cup)
+  wait(1h)
+  expect rewrite(player, home, harsh).status() == 200
+  expect player.get("{home}/nights/1").status() == 200
+  expect player.get("{home}/residents/Ada").status() == 200
+  _ = found(player, host(player, 1), fair)
+  Customer { people: [player, rival] }
+}
+
+// Tournaments and histories are open to every player, and anyone may enter an open tournament.
+test "a stranger can't start a tournament, rewrite rules or send visitors" {
+  set_time_limit(5m)
+  access_test.run(with_server, set_up_customer, [
+    :shared("GET /tournaments"),
+    :shared("GET /tournaments/:id"),
+    :shared("POST /tournaments/:id/towns"),
+    :shared("GET /towns/*"),
+  ])
+}
+
+// This fails if a generated request breaks a rule in state.stet, causes a panic or gets a 500.
+test "no sequence of requests breaks a rule" (seed: request_search.Seed) {
+  set_time_limit(5m)
+  request_search.run(with_server, seed, set_up_customer)
 }
