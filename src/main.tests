@@ -47,9 +47,9 @@ const fair =
 
 const harsh = `[{"when":"refused","points":-5,"lasts":14}]`
 
-// Returns the path of a new tournament, whose nights are an hour apart.
-fn host(player: TestClient, nights: Int) -> Text {
-  body = json.object().put("name", "Cup").put("nights", nights).put("night_seconds", 3600)
+// Returns the path of a new tournament.
+fn host(player: TestClient, nights: Int, night_seconds: Int = 3600) -> Text {
+  body = json.object().put("name", "Cup").put("nights", nights).put("night_seconds", night_seconds)
   "/tournaments/{player.post("/tournaments", body.put("seed", 7).finish()).text_at("id")}"
 }
 
@@ -175,18 +175,17 @@ test "whatever fails, each night is played once, and missed nights are made up" 
   set_time_limit(5m)
   with_server(() => {
     (ann, bo) = (sign_up("ann"), sign_up("bo"))
-    (calm, stormy) = (host(ann, 2), host(ann, 2))
+    (calm, stormy) = (host(ann, 2, night_seconds: 2), host(ann, 2, night_seconds: 2))
     for cup in [calm, stormy] { _ = (found(ann, cup, fair), found(bo, cup, harsh)) }
-    begin(ann, calm)
-    wait(2h)
+    expect ann.post("{calm}/start", "").status() == 200
+    wait(5s)
 
-    begin(ann, stormy)
-    wait(58m)
-    simulate(() => wait(2m))
+    expect ann.post("{stormy}/start", "").status() == 200
+    simulate(() => wait(3s))
     kill()
-    wait(3h)
+    wait(10s)
     start([])
-    wait(1m)
+    wait(1s)
 
     (expected, got) = (ann.get(calm), ann.get(stormy))
     expect got.int_at("nights_played") == 2

@@ -1,12 +1,18 @@
-// Tries the built server on real sockets and files. It's run in an empty folder, with the program's
-// path in PROGRAM, a free port in PORT, and its address in URL.
+// Plays a full tournament on the built server, with the longest marks and the most reports, and
+// kills the server halfway. It's run in an empty folder, with the program's path in PROGRAM, a free
+// port in PORT, and its address in URL.
 import exec
 import json { Json }
 import settings
+import tasks
 import web
+
+const towns = 12
 
 data Joined is Json { token: Text }
 data Made is Json { id: Text }
+data Booking is Json { night: Int }
+data Progress is Json { nights_played: Int }
 
 // Starts the server, and waits until it says that it's ready.
 fn start() -> exec.Child {
@@ -17,12 +23,73 @@ fn start() -> exec.Child {
   server
 }
 
-fn main() {
-  url = settings.url("URL") else panic("URL isn't set")
+fn sign_up(url: Url, name: Str) -> web.Client {
   var api = web.Client { site: web.site(url) }
-  server = start()
-  token = api.post_json<Joined>("/join", `{"name":"ann","password":"a long password"}`).token
-  api.auth = web.bearer_from_secret(copy token, url)
-  _ = api.post_json<Made>("/tournaments", `{"name":"Spring"}`)
+  login = json.object().put("name", name).put("password", "a long password").finish()
+  api.auth = web.bearer_from_secret(api.post_json<Joined>("/join", login).token, url)
+  api
+}
+
+// Twenty rules, of which only the last four decide most acts.
+fn largest_town() -> Text {
+  rare = `{"when":"helped","own":"bad","other":"bad","points":10,"lasts":14},`.repeat(16)
+  common = ["helped", "refused", "made_report", "was_reported"].map(
+    deed => "\{\"when\":\"{deed}\",\"points\":-10,\"lasts\":14}"
+  )
+
+  "\{\"name\":\"{"a".repeat(60)}\",\"rules\":[{rare}{common.join(",")}]}"
+}
+
+fn wait_for_night(api: web.Client, cup: Str, night: Int) {
+  deadline = Clock.monotonic() + 60s
+  while api.get_json<Progress>("/tournaments/{cup}").nights_played < night {
+    if Clock.monotonic() > deadline { panic("night {night} never fell") }
+    _ = tasks.sleep(50ms)
+  }
+}
+
+// A night takes a second, and by the 16th a town has as many marks as it can.
+fn main() { play(16) }
+
+pub fn play(nights: Int) {
+  url = settings.url("URL") else panic("URL isn't set")
+  var server = start()
+  players = List.filled_by(towns, i => sign_up(url, "player{i}"))
+  host = players[0]
+  terms = json.object().put("name", "Cup").put("nights", nights).put("night_seconds", 1).finish()
+  cup = host.post_json<Made>("/tournaments", terms).id
+  ids = players.map(player => player.post_json<Made>("/tournaments/{cup}/towns", largest_town()).id)
+  for i, player in players {
+    for step in 1..=3 {
+      rival = ids[(i + step) % towns]
+      _ = player.post_json<Booking>(
+        "/towns/{rival}/visitors",
+        `{"moves":["judge"],"reports":"everyone"}`,
+      )
+    }
+  }
+
+  _ = host.post_json<Progress>("/tournaments/{cup}/start", "\{}")
+  var first_night = List<u8>()
+  for night in 1..=nights {
+    wait_for_night(host, cup, night)
+    if night == nights / 2 {
+      first_night = host.get("/towns/{ids[0]}/nights/1").body
+      _ = exec.stop(server, :kill, 0s)
+      server = start()
+    }
+  }
+
+  if host.get("/towns/{ids[0]}/nights/1").body != first_night { panic("the first night changed") }
+  for id in ids {
+    listed = json.parse(host.get("/towns/{id}/nights").body)
+    if listed.at("nights").items().count() != nights {
+      panic("a town has the wrong number of nights")
+    }
+
+    _ = host.get("/towns/{id}/nights/{nights}")
+    _ = host.get("/towns/{id}/residents/Ada?limit=20")
+  }
+
   if exec.stop(server, :term, 10s) is not :exited(0) { panic("the server didn't stop cleanly") }
 }
