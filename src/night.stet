@@ -120,6 +120,7 @@ fn Crowd.meet(edit self, edit ledger: Ledger, encounter: Encounter) {
     seen_as: if encounter.misreads_choice { choice.opposite() } else { choice },
     is_witnessed: encounter.is_witnessed,
     is_wrongful_shunning: choice is :refused
+      and is_resident(asked)
       and is_resident(asker)
       and ledger.board.is_wronged(asker),
   }

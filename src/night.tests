@@ -1,5 +1,6 @@
 import ./policy { Rule, Rules }
 import ./seats { Resident }
+import ./summary
 
 const empty_inn: Guests = [none; beds]
 
@@ -139,5 +140,14 @@ test "a true strategy that doesn't show in conduct changes nothing for anyone el
   expect first.meetings() == second.meetings()
   for resident in 0..residents {
     expect resident == who or first.population.minds[resident] == second.population.minds[resident]
+  }
+}
+
+test "the figures count every shunning that the records call wrongful, even with visitors" {
+  for outcome in season(harsh, [Script { moves: [:refuse] }; beds], 1, 3) {
+    wrongs = outcome.meetings().filter(((_, meeting)) => meeting.is_wrongful_shunning)
+    summed = summary.summarize(Population.new(), outcome)
+    expect summed.tally.meetings == 240 and summed.tally.wrongful_shunnings == wrongs.size > 0
+    expect summed.fortunes.sum(fortune => fortune.times_wrongly_shunned) == wrongs.size
   }
 }
