@@ -21,6 +21,9 @@ pub fn Board.standing(self, seat: Seat) -> Int { total(@marks[seat]) }
 
 // Whether they have a bad name that they wouldn't have without their undeserved penalties.
 pub fn Board.is_wronged(self, seat: Seat) -> Bool {
+  // The bad name of someone who did no wrong is never overlooked.
+  claim if @marks[seat].all(mark => not mark.is_for_fault) { result == (@standing(seat) < 0) }
+
   deserved = @marks[seat].sum(mark => {
     if mark.points > 0 or mark.is_for_fault { Int(mark.points) } else { 0 }
   })
@@ -134,6 +137,15 @@ fn expire(edit marks: List<Mark>, who: Seat, night: Int) -> List<Record> {
 // Records an event, and gives the mark that the policy calls for.
 pub fn Ledger.record(edit self, who: Seat, event: Event) {
   proved require event is not :expired(_)
+
+  // The board gains the mark that's in the new record, and is otherwise left alone.
+  claim every seat in 0..seats {
+    if seat == who and @records.last()?.mark is some(given) {
+      @board.marks[seat] == (old @board).marks[seat] + [given]
+    } else {
+      @board.marks[seat] == (old @board).marks[seat]
+    }
+  }
 
   mark = @mark_for(who, event)
   if mark is some(given) { @board.marks[who].push(given) }

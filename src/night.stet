@@ -79,6 +79,15 @@ pub fn play(town: Population, policy: Policy, guests: Guests, schedule: Schedule
 
   claim every at, record in result.records { is_lawful(record, at, schedule.night, policy) }
 
+  // Whatever the rules say, nobody is marked for good, or for a meeting that nobody saw or
+  // reported.
+  claim every record in result.records {
+    if record.mark is some(mark) {
+      schedule.night < mark.expires <= schedule.night + 14
+        and record.event is not :was_asked(Meeting { is_witnessed: false, .. })
+    }
+  }
+
   // The town meets just the luck that was drawn, in order, apart from that of its empty beds.
   claim luck_in(result.records) == schedule.encounters.filter(one => takes_place(guests, one))
 
