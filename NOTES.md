@@ -20,3 +20,19 @@
 4. All towns in a tournament face the same meetings and misunderstandings.
 5. Each night is played once, in every town or in none, whatever happens to the server.
 6. Only I write my town's rules, and rivals can send in only a few visitors.
+
+## Other rules
+- Anyone can sign up, enter an open tournament, and read any town's history. Each player has one town
+  in a tournament, and a host needn't have one.
+- Rivals see a town's rules, and anyone sees a visitor's script, only once their night has been played.
+  A visitor can't be recalled, and beds go to whoever asks first.
+- A seed that the host chose is shown to everyone. One that was drawn is secret until the end.
+- Nights that are missed while the server is down are played as soon as it's back.
+- Every town starts with the same 12 discerners, 4 helpers, 4 opportunists and 4 freeloaders.
+- A resident remembers how each person last seemed to treat them, until the end of the next night.
+- A visitor stays one night. They're forgotten at dawn, and their marks expire as the next night begins.
+- A report always says that the reporter was refused. Both sides of it are judged by the names that
+  they had before the meeting.
+- Meetings with visitors change standings and earnings, but aren't counted in any rate or score.
+- Towns with the same score share a rank.
+- A player may host 200 tournaments in all, and run 5 at once. Nothing can be deleted, even an account.

@@ -2,3 +2,94 @@
 
 An HTTP service for a policy tournament. Each player writes the rules for earning and losing a good
 name in a town, and sees whether helpful residents or freeloaders thrive.
+
+## Play
+Build it with `stet build`, and run `tmp/main`. It listens on 127.0.0.1:8080 and keeps its data in
+data/, unless `HOST`, `PORT` or `DATA` say otherwise. This plays ten nights, a second apart:
+
+```sh
+api() { path=$1; shift; curl -s "127.0.0.1:8080$path" -H "Authorization: Bearer $token" "$@"; }
+field() { python3 -c "import json, sys; print(json.load(sys.stdin)['$1'])"; }
+
+token=$(curl -s 127.0.0.1:8080/join --json '{"name": "ann", "password": "a long password"}' | field token)
+cup=$(api /tournaments --json '{"name": "Trial", "nights": 10, "night_seconds": 1}' | field id)
+town=$(api /tournaments/$cup/towns --json '{"name": "Elm", "rules": [
+  {"when": "helped", "points": 1, "lasts": 2},
+  {"when": "refused", "other": "good", "points": -3, "lasts": 2}]}' | field id)
+
+api /tournaments/$cup/start -X POST
+sleep 11
+api /tournaments/$cup             # the scoreboard
+api /towns/$town/nights           # cooperation, and who was wrongly shunned
+api /towns/$town/residents/Ada    # what happened to Ada, and which rules marked her
+```
+
+| Route | What it does |
+|-|-|
+| `POST /join`, `/login`, `/logout` | The first two take `name` and `password`, and return the `token` that the rest need |
+| `POST /tournaments` | Takes `name`, `nights` (30, up to 100), `night_seconds` (a day, up to a week) and, to replay a schedule, `seed` |
+| `GET /tournaments`, `/tournaments/:id` | Progress and scoreboards, newest first |
+| `POST /tournaments/:id/towns` | Founds your town, with `name` and `rules`. Up to 12 players may, before the start |
+| `POST /tournaments/:id/start` | For the host. The first night falls `night_seconds` later |
+| `GET /towns/:id` | A town's policies so far |
+| `PUT /towns/:id/rules` | For its governor. Takes `rules`, which apply from the next night |
+| `POST /towns/:id/visitors` | For a rival. Sends a visitor for the next night |
+| `GET /towns/:id/nights` | Each night's cooperation rate, wrongly shunned residents, and earnings by strategy |
+| `GET /towns/:id/nights/:night` | One night's residents, visitors and events, with the rule behind each change |
+| `GET /towns/:id/residents/:name` | One resident's history, latest night first |
+
+Tournaments and a resident's history come in pages. Set `?limit=`, and pass a reply's `next` as `?from=`.
+
+### Rules
+A standing is the sum of someone's unexpired marks, and below 0 is a bad name. A town has up to 20
+rules, and the first that covers an event decides it.
+
+| Field | Meaning |
+|-|-|
+| `when` | `helped` or `refused`, as a witness saw it, or `made_report` or `was_reported` |
+| `own`, `other` | Optional. Only if they, or the other party, had a `good` or a `bad` name |
+| `points` | From -10 to 10. With 0, the event is excused from later rules |
+| `lasts` | From 1 to 14, and 3 by default. A mark from night 5 that lasts 3 is gone as night 8 begins |
+
+### A night
+Each of 24 residents asks another for help ten times. Helping costs 1 and is worth 5. A name is misread
+4% of the time, and so is a choice. Only 70% of meetings have a witness, so the rest reach the town by
+reports, or not at all.
+
+| Strategy | Helps | Reports a refusal |
+|-|-|-|
+| helper | Always | Never |
+| discerner | A good name, or someone they remember helping them | If their own name is good |
+| opportunist | Only while their own standing is 0 or less | If their own name is good |
+| freeloader | Never | Always |
+
+At dawn, a few residents copy the conduct of a neighbor or visitor who earned more, and one tries a
+strategy on a whim. A town scores 1 for each help between residents, and loses 1 for each wrongful
+shunning, which NOTES.md defines.
+
+### Visitors
+A script looks like `{"moves": ["help", "help", "refuse"], "reports": "everyone"}`. Its 1 to 10 moves
+repeat, and each is `help`, `refuse` or `judge`, which helps only a good name. It reports `nobody`,
+`refusers` or `everyone`. Each night you may send three visitors, each to a different rival, and a town
+has three beds.
+
+## What's proved, and what isn't
+**Proved,** of any one night in any town:
+- Each standing moves by exactly the sum of its recorded changes. Each mark comes from one event and
+  the first rule that covers it, with that rule's points and lifetime, or one night for a visitor. No
+  mark that the rules call for is left out. How an event is put to the rules, as a deed and
+  two names, is only tested.
+- A night begins by removing exactly the marks whose time is up. No mark lasts over 14 nights, and an
+  unwitnessed meeting gives none unless it's reported.
+- The town has exactly the meetings and misunderstandings of the schedule that it's given, apart from
+  those of empty beds. That every town is given the same schedule is only tested.
+
+**Checked by the compiler:** a resident's strategy is a private field, and the code that plays a night
+never calls the function that shows it to players. A schedule is drawn from a seed and a night's number alone.
+
+**Checked on every save:** nights are played in order and in all towns at once, history isn't
+rewritten, only a governor writes a town's rules, and only rivals send visitors, within their limits.
+
+**Only tested:** how residents decide and copy, the figures and scores, that the replies match the
+records, who may see what, and recovery from crashes and disk faults. slow/longest.stet plays the
+largest tournament, which takes about 50 MB of memory and 33 MB of disk.
