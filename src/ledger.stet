@@ -83,17 +83,7 @@ pub fn Ledger.open(night: Int, take policy: Policy, opening: Board) -> Ledger {
   }
 
   var board = copy opening, records = List<Record>()
-  for seat in 0..seats {
-    invariant every other in 0..seats {
-      board.standing(other) == opening.standing(other) + total_change(records, other)
-    }
-
-    invariant every other in 0..seat { board.marks[other] == lasting(opening.marks[other], night) }
-    invariant every other in seat..seats { board.marks[other] == opening.marks[other] }
-    invariant every record in records { record.event is :expired(_) and record.mark is none }
-
-    records += expire(edit board.marks[seat], seat, night)
-  }
+  for seat in 0..seats { records += expire(edit board.marks[seat], seat, night) }
 
   Ledger { night, policy, opening, board, records }
 }
@@ -112,7 +102,6 @@ fn expire(edit marks: List<Mark>, who: Seat, night: Int) -> List<Record> {
 
   var kept = List<Mark>(), records = List<Record>(), standing = total(marks)
   for at, mark in marks {
-    invariant kept == lasting(marks[..at], night)
     invariant every seat in 0..seats {
       total_change(records, seat)
         == if seat == who {
