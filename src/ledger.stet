@@ -1,7 +1,7 @@
 // Standings, and the record of how they change. Only this module can give or remove a mark.
 import server/store
 import ./events { Event, Mark }
-import ./policy { covers, is_first_to_cover, Policy }
+import ./policy { Act, covers, Deed, is_first_to_cover, Policy }
 import ./seats { is_resident, Seat, seats }
 
 // The marks that haven't expired, for each seat.
@@ -44,9 +44,31 @@ pub spec fn total_change(records: [Record], seat: Int) -> Int {
   records.sum(record => if record.who == seat { record.change() } else { 0 })
 }
 
+// The deed and the two names that README.md says are put to the rules. It's written apart from
+// `Event.act`, so that a slip there can't change the claims too.
+pub spec fn judged_as(event: Event) -> Act? {
+  match event {
+    :was_asked(meeting) if meeting.is_witnessed => match meeting.seen_as {
+      :helped => act_between(:helped, meeting.own_standing, meeting.asker_standing)
+      :refused => act_between(:refused, meeting.own_standing, meeting.asker_standing)
+    }
+    :made_report(report) => act_between(:made_report, report.own_standing, report.other_standing)
+    :was_reported(report) => act_between(:was_reported, report.own_standing, report.other_standing)
+    else => none
+  }
+}
+
+spec fn act_between(deed: Deed, own_standing: Int, other_standing: Int) -> Act {
+  Act {
+    deed,
+    own: if own_standing >= 0 { :good } else { :bad },
+    other: if other_standing >= 0 { :good } else { :bad },
+  }
+}
+
 // Whether the record at position `at` of a night has just the mark that the policy calls for.
 pub spec fn is_lawful(record: Record, at: Int, night: Int, policy: Policy) -> Bool {
-  act = record.event.act() else return record.mark is none
+  act = judged_as(record.event) else return record.mark is none
   mark = record.mark else return every i, rule in policy.rules {
     if is_first_to_cover(policy.rules, i, act) { rule.points == 0 }
   }
