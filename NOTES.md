@@ -6,7 +6,9 @@
   can be the wrong one. They can also see what that neighbor earned, which "more successful" needs.
 - **Who is "wrongly" shunned?** Here it's a resident who is refused while they have a bad name that
   they wouldn't have without the penalties that they didn't deserve. A penalty is deserved only for
-  refusing someone whom they took to have a good name, or for a report that they knew to be false.
+  refusing someone who had a good name and whose name they read rightly, for being reported for such
+  a refusal, or for reporting someone who helped them and seemed to. So a refusal is excused if the
+  name was bad, even if they misread it as good, and also if they misread a good name as bad.
 - **Who wins?** The spec has no score. Here a town gets a point when one resident helps another, and
   loses one when one wrongly shuns another.
 - **May players see true strategies?** The spec hides them only from residents, so here they may.

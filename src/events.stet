@@ -64,6 +64,24 @@ fn Report.act(self, deed: policy.Deed) -> Act {
   Act { deed, own: repute(@own_standing), other: repute(@other_standing) }
 }
 
+// They refused someone who had a good name, and whose name they read rightly.
+pub spec fn is_knowing_refusal(meeting: Meeting) -> Bool {
+  meeting.choice is :refused and meeting.asker_standing >= 0 and not meeting.misread_name
+}
+
+// Whether a report of this meeting is a lie, or is true of a knowing refusal, just when it says so.
+pub spec fn is_basis_of(basis: Basis, meeting: Meeting) -> Bool {
+  (basis is :fair) == is_knowing_refusal(meeting)
+    and (basis is :lie) == (meeting.choice is :helped and meeting.seen_as is :helped)
+}
+
+// The rule in NOTES.md, which `Event.is_fault` has to follow.
+pub spec fn deserves_penalty(event: Event) -> Bool {
+  (event is :was_asked(meeting) and is_knowing_refusal(meeting))
+    or event is :was_reported(Report { basis: :fair, .. })
+    or event is :made_report(Report { basis: :lie, .. })
+}
+
 // Whether they really did wrong, so that a penalty would be deserved.
 pub fn Event.is_fault(self) -> Bool {
   match self {
@@ -76,6 +94,11 @@ pub fn Event.is_fault(self) -> Bool {
 
 // Returns what a report of this meeting would rest on.
 pub fn Meeting.true_basis(self) -> Basis {
+  claim is_basis_of(result, self)
+
+  // Nobody is blamed for helping, whatever it looked like.
+  claim if @choice is :helped { result is not :fair }
+
   if @choice is :helped {
     return if @seen_as is :helped { :lie } else { :misunderstanding }
   }

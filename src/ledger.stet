@@ -1,6 +1,6 @@
 // Standings, and the record of how they change. Only this module can give or remove a mark.
 import server/store
-import ./events { Event, Mark }
+import ./events { deserves_penalty, Event, Mark }
 import ./policy { Act, covers, Deed, is_first_to_cover, Policy }
 import ./seats { is_resident, Seat, seats }
 
@@ -19,8 +19,23 @@ fn total(marks: [Mark]) -> Int { marks.sum(mark => Int(mark.points)) }
 
 pub fn Board.standing(self, seat: Seat) -> Int { total(@marks[seat]) }
 
-// Whether they have a bad name that they wouldn't have without their undeserved penalties.
+pub spec fn points_of(marks: [Mark]) -> Int { marks.sum(mark => Int(mark.points)) }
+
+// Whether these marks give a bad name that they wouldn't without the undeserved penalties.
+pub spec fn give_undeserved_name(marks: [Mark]) -> Bool {
+  undeserved = marks.sum(mark => {
+    if mark.points < 0 and not mark.is_for_fault { Int(mark.points) } else { 0 }
+  })
+
+  points_of(marks) < 0 and points_of(marks) - undeserved >= 0
+}
+
 pub fn Board.is_wronged(self, seat: Seat) -> Bool {
+  claim result == give_undeserved_name(@marks[seat])
+
+  // Someone who deserved every mark is never counted as wronged.
+  claim if @marks[seat].all(mark => mark.is_for_fault) { not result }
+
   // The bad name of someone who did no wrong is never overlooked.
   claim if @marks[seat].all(mark => not mark.is_for_fault) { result == (@standing(seat) < 0) }
 
@@ -78,6 +93,7 @@ pub spec fn is_lawful(record: Record, at: Int, night: Int, policy: Policy) -> Bo
     and mark.event == at
     and mark.policy == policy.from_night
     and mark.points == policy.rules[mark.rule].points
+    and mark.is_for_fault == deserves_penalty(record.event)
     and mark.expires
       == night + if is_resident(record.who) { policy.rules[mark.rule].lasts } else { 1 }
 }

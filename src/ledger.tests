@@ -83,3 +83,11 @@ test "a bad name is a wrong only if the deserved marks wouldn't give one" {
   expect after(0, [undeserved, :was_asked(refusal), help, help]).board.is_wronged(0)
   expect not after(0, [undeserved, help, help, help]).board.is_wronged(0)
 }
+
+test "of the four refusals, only that of a good name that was read rightly deserves a penalty" {
+  (asker_standing, misread_name) = (each(0, -1), each(false, true))
+  refusal = Meeting { ..meeting(:refused, :refused), asker_standing, misread_name }
+  is_deserved = asker_standing == 0 and not misread_name
+  expect after(0, [:was_asked(refusal)]).board.is_wronged(0) == not is_deserved
+  expect after(0, [accused_by(0, refusal.true_basis())]).board.is_wronged(0) == not is_deserved
+}
