@@ -98,6 +98,35 @@ pub spec fn is_lawful(record: Record, at: Int, night: Int, policy: Policy) -> Bo
       == night + if is_resident(record.who) { policy.rules[mark.rule].lasts } else { 1 }
 }
 
+pub spec fn lasting(marks: [Mark], night: Int) -> [Mark] {
+  marks.filter(mark => mark.expires > night)
+}
+
+// Someone's marks after a night's expiries and these records: the old ones that last, and the new.
+pub spec fn marks_after(opening: Board, night: Int, records: [Record], seat: Seat) -> [Mark] {
+  lasting(opening.marks[seat], night) + records.flat_map(record => match record.mark {
+    some(given) if record.who == seat => [given]
+    else => []
+  })
+}
+
+pub spec fn expiries_in(records: [Record], seat: Int) -> [Mark] {
+  records.flat_map(record => match record.event {
+    :expired(gone) if record.who == seat => [gone]
+    else => []
+  })
+}
+
+// Whether each mark whose time is up has one record of its expiry, before anything else happens.
+pub spec fn begin_with_expiries(records: [Record], opening: Board, night: Int) -> Bool {
+  every seat in 0..seats {
+    expiries_in(records, seat) == opening.marks[seat].filter(mark => mark.expires <= night)
+  }
+    and every at in 1..records.size {
+      if records[at].event is :expired(_) { records[at - 1].event is :expired(_) }
+    }
+}
+
 // One night's bookkeeping.
 pub type Ledger {
   pub readonly night: Int,
@@ -111,6 +140,10 @@ pub type Ledger {
   }
 
   claim every at, record in @records { is_lawful(record, at, @night, @policy) }
+  claim every seat in 0..seats {
+    @board.marks[seat] == marks_after(@opening, @night, @records, seat)
+  }
+  claim begin_with_expiries(@records, @opening, @night)
 
 // Starts a night by removing the marks whose time is up.
 pub fn Ledger.open(night: Int, take policy: Policy, opening: Board) -> Ledger {
@@ -121,13 +154,20 @@ pub fn Ledger.open(night: Int, take policy: Policy, opening: Board) -> Ledger {
   }
 
   var board = copy opening, records = List<Record>()
-  for seat in 0..seats { records += expire(edit board.marks[seat], seat, night) }
+  for seat in 0..seats {
+    invariant every other in 0..seats {
+      expiries_in(records, other)
+        == if other < seat {
+          opening.marks[other].filter(mark => mark.expires <= night)
+        } else {
+          []
+        }
+    }
+
+    records += expire(edit board.marks[seat], seat, night)
+  }
 
   Ledger { night, policy, opening, board, records }
-}
-
-pub spec fn lasting(marks: [Mark], night: Int) -> [Mark] {
-  marks.filter(mark => mark.expires > night)
 }
 
 // Removes one seat's expired marks, and returns a record of each.
@@ -135,11 +175,21 @@ fn expire(edit marks: List<Mark>, who: Seat, night: Int) -> List<Record> {
   claim marks == lasting(old marks, night)
   claim every record in result { record.event is :expired(_) and record.mark is none }
   claim every seat in 0..seats {
+    expiries_in(result, seat)
+      == if seat == who { (old marks).filter(mark => mark.expires <= night) } else { [] }
+  }
+
+  claim every seat in 0..seats {
     total_change(result, seat) == if seat == who { total(marks) - total(old marks) } else { 0 }
   }
 
   var kept = List<Mark>(), records = List<Record>(), standing = total(marks)
   for at, mark in marks {
+    invariant every seat in 0..seats {
+      expiries_in(records, seat)
+        == if seat == who { marks[..at].filter(one => one.expires <= night) } else { [] }
+    }
+
     invariant every seat in 0..seats {
       total_change(records, seat)
         == if seat == who {

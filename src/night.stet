@@ -1,6 +1,6 @@
 // One night in one town. It uses no clock and no chance, so the same inputs give the same night.
 import ./events { Choice, Meeting, Report }
-import ./ledger { Board, is_lawful, Ledger, Record, total_change }
+import ./ledger { begin_with_expiries, Board, is_lawful, Ledger, marks_after, Record, total_change }
 import ./mind { Glimpse, Mind, Sight, Strategy }
 import ./policy { Policy, repute }
 import ./schedule { Encounter, Schedule }
@@ -78,6 +78,14 @@ pub fn play(town: Population, policy: Policy, guests: Guests, schedule: Schedule
   }
 
   claim every at, record in result.records { is_lawful(record, at, schedule.night, policy) }
+
+  // The night begins by removing exactly the marks whose time is up. After that, marks are only
+  // added, and each is in a record.
+  claim begin_with_expiries(result.records, town.board, schedule.night)
+  claim every seat in 0..seats {
+    result.population.board.marks[seat]
+      == marks_after(town.board, schedule.night, result.records, seat)
+  }
 
   // Whatever the rules say, nobody is marked for good, or for a meeting that nobody saw or
   // reported.
