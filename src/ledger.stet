@@ -117,6 +117,13 @@ pub spec fn expiries_in(records: [Record], seat: Int) -> [Mark] {
   })
 }
 
+// Whether each record shows the standing that it left them with.
+pub spec fn show_running_totals(records: [Record], opening: Board) -> Bool {
+  every at, record in records {
+    record.standing == opening.standing(record.who) + total_change(records[..at + 1], record.who)
+  }
+}
+
 // Whether each mark whose time is up has one record of its expiry, before anything else happens.
 pub spec fn begin_with_expiries(records: [Record], opening: Board, night: Int) -> Bool {
   every seat in 0..seats {
@@ -143,6 +150,7 @@ pub type Ledger {
   claim every seat in 0..seats {
     @board.marks[seat] == marks_after(@opening, @night, @records, seat)
   }
+  claim show_running_totals(@records, @opening)
   claim begin_with_expiries(@records, @opening, @night)
 
 // Starts a night by removing the marks whose time is up.
@@ -155,6 +163,7 @@ pub fn Ledger.open(night: Int, take policy: Policy, opening: Board) -> Ledger {
 
   var board = copy opening, records = List<Record>()
   for seat in 0..seats {
+    invariant show_running_totals(records, opening)
     invariant every other in 0..seats {
       expiries_in(records, other)
         == if other < seat {
@@ -174,6 +183,10 @@ pub fn Ledger.open(night: Int, take policy: Policy, opening: Board) -> Ledger {
 fn expire(edit marks: List<Mark>, who: Seat, night: Int) -> List<Record> {
   claim marks == lasting(old marks, night)
   claim every record in result { record.event is :expired(_) and record.mark is none }
+  claim every at, record in result {
+    record.who == who and record.standing == total(old marks) + total_change(result[..at + 1], who)
+  }
+
   claim every seat in 0..seats {
     expiries_in(result, seat)
       == if seat == who { (old marks).filter(mark => mark.expires <= night) } else { [] }
@@ -185,6 +198,11 @@ fn expire(edit marks: List<Mark>, who: Seat, night: Int) -> List<Record> {
 
   var kept = List<Mark>(), records = List<Record>(), standing = total(marks)
   for at, mark in marks {
+    invariant standing == total(marks) + total_change(records, who)
+    invariant every i, record in records {
+      record.who == who and record.standing == total(marks) + total_change(records[..i + 1], who)
+    }
+
     invariant every seat in 0..seats {
       expiries_in(records, seat)
         == if seat == who { marks[..at].filter(one => one.expires <= night) } else { [] }
@@ -214,6 +232,11 @@ fn expire(edit marks: List<Mark>, who: Seat, night: Int) -> List<Record> {
 // Records an event, and gives the mark that the policy calls for.
 pub fn Ledger.record(edit self, who: Seat, event: Event) {
   proved require event is not :expired(_)
+
+  claim @records.last() is some(last)
+    and @records == old @records + [last]
+    and last.who == who
+    and last.event == event
 
   // The board gains the mark that's in the new record, and is otherwise left alone.
   claim every seat in 0..seats {

@@ -1,6 +1,10 @@
 // One night in one town. It uses no clock and no chance, so the same inputs give the same night.
+import ./audit { are_true_to_board, is_true_meeting }
 import ./events { Choice, Meeting, Report }
-import ./ledger { begin_with_expiries, Board, is_lawful, Ledger, marks_after, Record, total_change }
+import ./ledger {
+  begin_with_expiries, Board, is_lawful, Ledger, marks_after, Record, show_running_totals,
+  total_change,
+}
 import ./mind { Glimpse, Mind, Sight, Strategy }
 import ./policy { Policy, repute }
 import ./schedule { Encounter, Schedule }
@@ -41,18 +45,20 @@ fn takes_place(guests: Guests, encounter: Encounter) -> Bool {
   is_present(guests, encounter.asked) and is_present(guests, encounter.asker)
 }
 
+spec fn luck_of(asked: Seat, meeting: Meeting) -> Encounter {
+  Encounter {
+    asked,
+    asker: meeting.asker,
+    misreads_name: meeting.misread_name,
+    misreads_choice: meeting.seen_as != meeting.choice,
+    is_witnessed: meeting.is_witnessed,
+  }
+}
+
 // The meetings and misunderstandings that some records tell of.
 spec fn luck_in(records: [Record]) -> [Encounter] {
   records.flat_map(record => match record.event {
-    :was_asked(meeting) => [
-      Encounter {
-        asked: record.who,
-        asker: meeting.asker,
-        misreads_name: meeting.misread_name,
-        misreads_choice: meeting.seen_as != meeting.choice,
-        is_witnessed: meeting.is_witnessed,
-      },
-    ]
+    :was_asked(meeting) => [luck_of(record.who, meeting)]
     else => []
   })
 }
@@ -87,6 +93,11 @@ pub fn play(town: Population, policy: Policy, guests: Guests, schedule: Schedule
       == marks_after(town.board, schedule.night, result.records, seat)
   }
 
+  // Meetings and reports carry the standings that were really on the board, and a shunning is
+  // called wrongful just when it was.
+  claim are_true_to_board(result.records, town.board, schedule.night)
+  claim show_running_totals(result.records, town.board)
+
   // Whatever the rules say, nobody is marked for good, or for a meeting that nobody saw or
   // reported.
   claim every record in result.records {
@@ -102,6 +113,7 @@ pub fn play(town: Population, policy: Policy, guests: Guests, schedule: Schedule
   var ledger = Ledger.open(schedule.night, policy, town.board)
   var crowd = Crowd { minds: town.minds, guests }
   for at, encounter in schedule.encounters {
+    invariant are_true_to_board(ledger.records, town.board, schedule.night)
     invariant luck_in(ledger.records)
       == schedule.encounters[..at].filter(one => takes_place(guests, one))
 
@@ -118,9 +130,27 @@ pub fn play(town: Population, policy: Policy, guests: Guests, schedule: Schedule
 
 fn Crowd.meet(edit self, edit ledger: Ledger, encounter: Encounter) {
   claim luck_in(ledger.records) == luck_in(old ledger.records) + [encounter]
+  claim if are_true_to_board(old ledger.records, ledger.opening, ledger.night) {
+    are_true_to_board(ledger.records, ledger.opening, ledger.night)
+  }
+
+  (asked, meeting) = (encounter.asked, @answer(ledger.board, encounter))
+  ledger.record(asked, :was_asked(meeting))
+  @settle(asked, meeting, ledger.night)
+  if @would_report(meeting) { record_report(edit ledger, asked, meeting) }
+}
+
+fn Crowd.answer(self, board: Board, encounter: Encounter) -> Meeting {
+  claim luck_of(encounter.asked, result) == encounter
+  claim is_true_meeting(
+    encounter.asked,
+    result,
+    board.marks[encounter.asked],
+    board.marks[encounter.asker],
+  )
 
   (asked, asker) = (encounter.asked, encounter.asker)
-  (own_standing, asker_standing) = (ledger.board.standing(asked), ledger.board.standing(asker))
+  (own_standing, asker_standing) = (board.standing(asked), board.standing(asker))
   name = repute(asker_standing)
   sight = Sight {
     own_standing,
@@ -128,7 +158,7 @@ fn Crowd.meet(edit self, edit ledger: Ledger, encounter: Encounter) {
   }
 
   choice = @choose(asked, asker, sight)
-  meeting = Meeting {
+  Meeting {
     asker,
     own_standing,
     asker_standing,
@@ -139,12 +169,8 @@ fn Crowd.meet(edit self, edit ledger: Ledger, encounter: Encounter) {
     is_wrongful_shunning: choice is :refused
       and is_resident(asked)
       and is_resident(asker)
-      and ledger.board.is_wronged(asker),
+      and board.is_wronged(asker),
   }
-
-  ledger.record(asked, :was_asked(meeting))
-  @settle(asked, meeting, ledger.night)
-  if @would_report(meeting) { record_report(edit ledger, asked, meeting) }
 }
 
 fn Crowd.script(self, seat: Seat) -> read Script {
@@ -179,6 +205,14 @@ fn Crowd.would_report(self, meeting: Meeting) -> Bool {
 // Both sides are judged by their standings before the meeting, so that a mark for the meeting
 // itself doesn't change which rule covers its report.
 fn record_report(edit ledger: Ledger, accused: Seat, meeting: Meeting) {
+  proved require ledger.records.last() is some(last)
+    and last.who == accused
+    and last.event == :was_asked(meeting)
+  claim luck_in(ledger.records) == luck_in(old ledger.records)
+  claim if are_true_to_board(old ledger.records, ledger.opening, ledger.night) {
+    are_true_to_board(ledger.records, ledger.opening, ledger.night)
+  }
+
   basis = meeting.true_basis()
   ledger.record(meeting.asker, :made_report(Report {
     other: accused,
@@ -198,6 +232,9 @@ fn record_report(edit ledger: Ledger, accused: Seat, meeting: Meeting) {
 // At dawn, watchers copy the neighbors who did better, and one resident has a whim.
 fn Crowd.reflect(edit self, edit ledger: Ledger, schedule: Schedule) {
   claim luck_in(ledger.records) == luck_in(old ledger.records)
+  claim if are_true_to_board(old ledger.records, ledger.opening, ledger.night) {
+    are_true_to_board(ledger.records, ledger.opening, ledger.night)
+  }
 
   for watch in schedule.watches {
     if is_present(@guests, watch.neighbor)
