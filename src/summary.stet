@@ -1,4 +1,6 @@
 // What a night came to, for the players.
+import ./events { Meeting }
+import ./ledger { Record }
 import ./mind { Strategy }
 import ./night { Outcome, Population }
 import ./seats { is_resident, residents }
@@ -34,9 +36,41 @@ pub data Fortune {
 // It has a fortune for each resident, in the order of their seats.
 pub data Summary { tally: Tally, fortunes: List<Fortune> }
 
+spec fn is_among_residents(record: Record) -> Bool {
+  record.who < residents and record.event is :was_asked(meeting) and meeting.asker < residents
+}
+
+spec fn is_help(record: Record) -> Bool {
+  is_among_residents(record) and record.event is :was_asked(Meeting { choice: :helped, .. })
+}
+
+spec fn is_wrong(record: Record) -> Bool {
+  is_among_residents(record)
+    and record.event is :was_asked(Meeting { is_wrongful_shunning: true, .. })
+}
+
+spec fn is_wrong_to(seat: Int, record: Record) -> Bool {
+  is_wrong(record) and record.event is :was_asked(meeting) and meeting.asker == seat
+}
+
 pub fn summarize(at_dusk: Population, outcome: Outcome) -> Summary {
+  // The figures count what really happened between residents, and nothing that a visitor was in.
+  claim result.tally.meetings == outcome.records.count(record => is_among_residents(record))
+  claim result.tally.helps == outcome.records.count(record => is_help(record))
+  claim result.tally.wrongful_shunnings == outcome.records.count(record => is_wrong(record))
+  claim result.fortunes.size == residents and every seat, fortune in result.fortunes {
+    fortune.times_wrongly_shunned == outcome.records.count(record => is_wrong_to(seat, record))
+  }
+
   var tally = Tally {}, times_wronged = [0; residents]
-  for record in outcome.records {
+  for at, record in outcome.records {
+    invariant tally.meetings == outcome.records[..at].count(one => is_among_residents(one))
+    invariant tally.helps == outcome.records[..at].count(one => is_help(one))
+    invariant tally.wrongful_shunnings == outcome.records[..at].count(one => is_wrong(one))
+    invariant every seat in 0..residents {
+      times_wronged[seat] == outcome.records[..at].count(one => is_wrong_to(seat, one))
+    }
+
     :was_asked(meeting) = record.event else continue
     if not is_resident(record.who) or not is_resident(meeting.asker) { continue }
 
