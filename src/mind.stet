@@ -13,7 +13,7 @@ pub data Sight { own_standing: Int, asker_name: Repute }
 pub data Glimpse { sight: Sight, seen_as: Choice }
 
 // How someone seemed to treat this resident, the last time that they were asked.
-data Memory { who: Seat, night: Int, seen_as: Choice }
+pub data Memory { who: Seat, night: Int, seen_as: Choice }
 
 pub type Mind { strategy: Strategy, memories: List<Memory> }
 pub Mind is store.Row
@@ -24,15 +24,30 @@ pub fn Mind.new(strategy: Strategy) -> Mind { Mind { strategy, memories: [] } }
 // This is for the players' reports. `night.play` claims never to use it.
 pub fn Mind.true_strategy(self) -> Strategy { @strategy }
 
+// This is for claims. No code outside this module can read a memory.
+pub spec fn Mind.memory_list(self) -> [Memory] { @memories }
+
+// The column "Helps" in README.md. `is_owed` is whether they remember the asker helping them.
+pub spec fn helps(
+  strategy: Strategy,
+  own_standing: Int,
+  sees_good_name: Bool,
+  is_owed: Bool,
+) -> Bool {
+  strategy is :helper
+    or (strategy is :discerner and (sees_good_name or is_owed))
+    or (strategy is :opportunist and own_standing <= 0)
+}
+
 fn Strategy.choose(self, sight: Sight, remembered: Choice?) -> Choice {
-  helps = match self {
+  is_willing = match self {
     :helper => true
     :freeloader => false
     :opportunist => sight.own_standing <= 0
     :discerner => sight.asker_name is :good or remembered == some(:helped)
   }
 
-  if helps { :helped } else { :refused }
+  if is_willing { :helped } else { :refused }
 }
 
 pub fn Mind.choose(self, asker: Seat, sight: Sight) -> Choice {

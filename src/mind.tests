@@ -2,15 +2,15 @@ fn sight(own_standing: Int, asker_name: Repute) -> Sight { Sight { own_standing,
 
 const sights = [sight(0, :good), sight(0, :bad), sight(1, :good), sight(-1, :bad)]
 
-fn helps(strategy: Strategy) -> List<Bool> {
+fn answers(strategy: Strategy) -> List<Bool> {
   sights.map(seen => Mind.new(strategy).choose(1, seen) is :helped)
 }
 
 test "each strategy goes by the standings in its own way" {
-  expect helps(:helper) == [true, true, true, true]
-  expect helps(:discerner) == [true, false, true, false]
-  expect helps(:opportunist) == [true, true, false, true]
-  expect helps(:freeloader) == [false, false, false, false]
+  expect answers(:helper) == [true, true, true, true]
+  expect answers(:discerner) == [true, false, true, false]
+  expect answers(:opportunist) == [true, true, false, true]
+  expect answers(:freeloader) == [false, false, false, false]
 }
 
 test "a discerner repays a favor despite a bad name, until the next night ends" {

@@ -1,5 +1,9 @@
 // One night in one town. It uses no clock and no chance, so the same inputs give the same night.
 import ./audit { are_true_to_board, is_true_meeting }
+import ./conduct {
+  are_own_choices, earned_in, meetings_in, memories_after, Met, resident_helps, turns_in,
+  visitor_helps,
+}
 import ./events { Choice, Meeting, Report }
 import ./ledger {
   begin_with_expiries, Board, is_lawful, Ledger, marks_after, Record, show_running_totals,
@@ -57,10 +61,7 @@ spec fn luck_of(asked: Seat, meeting: Meeting) -> Encounter {
 
 // The meetings and misunderstandings that some records tell of.
 spec fn luck_in(records: [Record]) -> [Encounter] {
-  records.flat_map(record => match record.event {
-    :was_asked(meeting) => [luck_of(record.who, meeting)]
-    else => []
-  })
+  meetings_in(records).map(met => luck_of(met.asked, met.meeting))
 }
 
 // The people of a town, while a night is under way.
@@ -69,6 +70,19 @@ type Crowd {
   guests: Guests,
   times_asked: [Size; seats] = [0; seats],
   earnings: [Int; seats] = [0; seats],
+  minds_at_dusk: ProofOnly<[Mind; residents]>,
+}
+
+// Whether these meetings are all that has happened to them since dusk.
+spec fn Crowd.has_lived(self, meetings: [Met], night: Int) -> Bool {
+  every seat in 0..residents {
+    @minds[seat].true_strategy() == @minds_at_dusk[seat].true_strategy()
+      and @minds[seat].memory_list() == memories_after(meetings, @minds_at_dusk[seat], seat, night)
+  }
+    and every seat in 0..seats {
+      @times_asked[seat] == turns_in(meetings, seat)
+        and @earnings[seat] == earned_in(meetings, seat)
+    }
 }
 
 pub data Outcome { population: Population, records: List<Record>, earnings: [Int; seats] }
@@ -110,9 +124,20 @@ pub fn play(town: Population, policy: Policy, guests: Guests, schedule: Schedule
   // The town meets just the luck that was drawn, in order, apart from that of its empty beds.
   claim luck_in(result.records) == schedule.encounters.filter(one => takes_place(guests, one))
 
+  // A resident's choice comes from their own strategy and memories, and the standings that they
+  // see. A visitor's comes from their script.
+  claim are_own_choices(meetings_in(result.records), town.minds, guests, schedule.night)
+
+  // Earnings, which decide who is copied, come from the help that was really given.
+  claim every seat in 0..seats {
+    result.earnings[seat] == earned_in(meetings_in(result.records), seat)
+  }
+
   var ledger = Ledger.open(schedule.night, policy, town.board)
-  var crowd = Crowd { minds: town.minds, guests }
+  var crowd = Crowd { minds: town.minds, guests, minds_at_dusk: proof_only(town.minds) }
   for at, encounter in schedule.encounters {
+    invariant crowd.has_lived(meetings_in(ledger.records), schedule.night)
+    invariant are_own_choices(meetings_in(ledger.records), town.minds, guests, schedule.night)
     invariant are_true_to_board(ledger.records, town.board, schedule.night)
     invariant luck_in(ledger.records)
       == schedule.encounters[..at].filter(one => takes_place(guests, one))
@@ -129,19 +154,33 @@ pub fn play(town: Population, policy: Policy, guests: Guests, schedule: Schedule
 }
 
 fn Crowd.meet(edit self, edit ledger: Ledger, encounter: Encounter) {
+  proved require @has_lived(meetings_in(ledger.records), ledger.night)
   claim luck_in(ledger.records) == luck_in(old ledger.records) + [encounter]
+  claim @has_lived(meetings_in(ledger.records), ledger.night)
+  claim if are_own_choices(meetings_in(old ledger.records), @minds_at_dusk, @guests, ledger.night) {
+    are_own_choices(meetings_in(ledger.records), @minds_at_dusk, @guests, ledger.night)
+  }
+
   claim if are_true_to_board(old ledger.records, ledger.opening, ledger.night) {
     are_true_to_board(ledger.records, ledger.opening, ledger.night)
   }
 
   (asked, meeting) = (encounter.asked, @answer(ledger.board, encounter))
   ledger.record(asked, :was_asked(meeting))
-  @settle(asked, meeting, ledger.night)
+  @settle(asked, meeting, ledger.night, proof_only(meetings_in(old ledger.records)))
   if @would_report(meeting) { record_report(edit ledger, asked, meeting) }
 }
 
 fn Crowd.answer(self, board: Board, encounter: Encounter) -> Meeting {
   claim luck_of(encounter.asked, result) == encounter
+  claim (result.choice is :helped)
+    == if encounter.asked < residents {
+      resident_helps(@minds[encounter.asked], @minds[encounter.asked].memory_list(), result)
+    } else {
+      @guests[encounter.asked - residents] is some(script)
+        and visitor_helps(script, @times_asked[encounter.asked], result)
+    }
+
   claim is_true_meeting(
     encounter.asked,
     result,
@@ -183,7 +222,10 @@ fn Crowd.choose(self, asked: Seat, asker: Seat, sight: Sight) -> Choice {
 }
 
 // Earnings follow what really happened, and memories what seemed to.
-fn Crowd.settle(edit self, asked: Seat, meeting: Meeting, night: Int) {
+fn Crowd.settle(edit self, asked: Seat, meeting: Meeting, night: Int, earlier: ProofOnly<[Met]>) {
+  proved require @has_lived(earlier, night)
+  claim @has_lived(earlier + [Met { asked, meeting }], night)
+
   @times_asked[asked] += 1
   if meeting.choice is :helped {
     @earnings[asked] -= cost_of_helping
@@ -208,7 +250,7 @@ fn record_report(edit ledger: Ledger, accused: Seat, meeting: Meeting) {
   proved require ledger.records.last() is some(last)
     and last.who == accused
     and last.event == :was_asked(meeting)
-  claim luck_in(ledger.records) == luck_in(old ledger.records)
+  claim meetings_in(ledger.records) == meetings_in(old ledger.records)
   claim if are_true_to_board(old ledger.records, ledger.opening, ledger.night) {
     are_true_to_board(ledger.records, ledger.opening, ledger.night)
   }
@@ -231,7 +273,7 @@ fn record_report(edit ledger: Ledger, accused: Seat, meeting: Meeting) {
 
 // At dawn, watchers copy the neighbors who did better, and one resident has a whim.
 fn Crowd.reflect(edit self, edit ledger: Ledger, schedule: Schedule) {
-  claim luck_in(ledger.records) == luck_in(old ledger.records)
+  claim meetings_in(ledger.records) == meetings_in(old ledger.records)
   claim if are_true_to_board(old ledger.records, ledger.opening, ledger.night) {
     are_true_to_board(ledger.records, ledger.opening, ledger.night)
   }
