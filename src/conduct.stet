@@ -69,3 +69,40 @@ pub spec fn are_own_choices(
 
   (meeting.choice is :helped) == would_help and are_own_choices(earlier, minds, guests, night)
 }
+
+spec fn resident_reports(own: Mind, meeting: Meeting) -> Bool {
+  meeting.seen_as is :refused and match own.true_strategy() {
+    :helper => false
+    :freeloader => true
+    :discerner | :opportunist => meeting.asker_standing >= 0
+  }
+}
+
+pub spec fn is_reported(meeting: Meeting, minds: [Mind; residents], guests: Guests) -> Bool {
+  if meeting.asker < residents { return resident_reports(minds[meeting.asker], meeting) }
+
+  reports = guests[meeting.asker - residents]?.reports
+  reports is some(:everyone) or (reports is some(:refusers) and meeting.seen_as is :refused)
+}
+
+pub type Entry = was_asked | made_report | was_reported
+
+// The order of meetings and reports.
+pub spec fn outline_of(records: [Record]) -> [Entry] {
+  records.flat_map(record => match record.event {
+    :was_asked(_) => [Entry.was_asked]
+    :made_report(_) => [Entry.made_report]
+    :was_reported(_) => [Entry.was_reported]
+    :expired(_) | :copied(_) | :had_whim => []
+  })
+}
+
+pub spec fn are_own_reports(records: [Record], minds: [Mind; residents], guests: Guests) -> Bool {
+  outline_of(records) == meetings_in(records).flat_map(met => {
+    if is_reported(met.meeting, minds, guests) {
+      [Entry.was_asked, Entry.made_report, Entry.was_reported]
+    } else {
+      [Entry.was_asked]
+    }
+  })
+}

@@ -1,8 +1,8 @@
 // One night in one town. It uses no clock and no chance, so the same inputs give the same night.
 import ./audit { are_true_to_board, is_true_meeting }
 import ./conduct {
-  are_own_choices, earned_in, meetings_in, memories_after, Met, resident_helps, turns_in,
-  visitor_helps,
+  are_own_choices, are_own_reports, earned_in, is_reported, outline_of, meetings_in, memories_after,
+  Met, resident_helps, turns_in, visitor_helps,
 }
 import ./events { Choice, Meeting, Report }
 import ./ledger {
@@ -128,6 +128,9 @@ pub fn play(town: Population, policy: Policy, guests: Guests, schedule: Schedule
   // see. A visitor's comes from their script.
   claim are_own_choices(meetings_in(result.records), town.minds, guests, schedule.night)
 
+  // So does whether they report a meeting, and a report is always recorded on both its sides.
+  claim are_own_reports(result.records, town.minds, guests)
+
   // Earnings, which decide who is copied, come from the help that was really given.
   claim every seat in 0..seats {
     result.earnings[seat] == earned_in(meetings_in(result.records), seat)
@@ -138,6 +141,7 @@ pub fn play(town: Population, policy: Policy, guests: Guests, schedule: Schedule
   for at, encounter in schedule.encounters {
     invariant crowd.has_lived(meetings_in(ledger.records), schedule.night)
     invariant are_own_choices(meetings_in(ledger.records), town.minds, guests, schedule.night)
+    invariant are_own_reports(ledger.records, town.minds, guests)
     invariant are_true_to_board(ledger.records, town.board, schedule.night)
     invariant luck_in(ledger.records)
       == schedule.encounters[..at].filter(one => takes_place(guests, one))
@@ -159,6 +163,10 @@ fn Crowd.meet(edit self, edit ledger: Ledger, encounter: Encounter) {
   claim @has_lived(meetings_in(ledger.records), ledger.night)
   claim if are_own_choices(meetings_in(old ledger.records), @minds_at_dusk, @guests, ledger.night) {
     are_own_choices(meetings_in(ledger.records), @minds_at_dusk, @guests, ledger.night)
+  }
+
+  claim if are_own_reports(old ledger.records, @minds_at_dusk, @guests) {
+    are_own_reports(ledger.records, @minds_at_dusk, @guests)
   }
 
   claim if are_true_to_board(old ledger.records, ledger.opening, ledger.night) {
@@ -238,6 +246,8 @@ fn Crowd.settle(edit self, asked: Seat, meeting: Meeting, night: Int, earlier: P
 }
 
 fn Crowd.would_report(self, meeting: Meeting) -> Bool {
+  claim result == is_reported(meeting, @minds, @guests)
+
   if not is_resident(meeting.asker) { return @script(meeting.asker).would_report(meeting.seen_as) }
 
   meeting.seen_as is :refused
@@ -250,6 +260,7 @@ fn record_report(edit ledger: Ledger, accused: Seat, meeting: Meeting) {
   proved require ledger.records.last() is some(last)
     and last.who == accused
     and last.event == :was_asked(meeting)
+  claim outline_of(ledger.records) == outline_of(old ledger.records) + [:made_report, :was_reported]
   claim meetings_in(ledger.records) == meetings_in(old ledger.records)
   claim if are_true_to_board(old ledger.records, ledger.opening, ledger.night) {
     are_true_to_board(ledger.records, ledger.opening, ledger.night)
@@ -273,6 +284,7 @@ fn record_report(edit ledger: Ledger, accused: Seat, meeting: Meeting) {
 
 // At dawn, watchers copy the neighbors who did better, and one resident has a whim.
 fn Crowd.reflect(edit self, edit ledger: Ledger, schedule: Schedule) {
+  claim outline_of(ledger.records) == outline_of(old ledger.records)
   claim meetings_in(ledger.records) == meetings_in(old ledger.records)
   claim if are_true_to_board(old ledger.records, ledger.opening, ledger.night) {
     are_true_to_board(ledger.records, ledger.opening, ledger.night)
