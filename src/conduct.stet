@@ -3,8 +3,10 @@
 // own mind and no other, so code that matches it can't have gone by another's true strategy.
 import ./events { Meeting }
 import ./ledger { Record }
-import ./mind { helps, Memory, Mind }
+import ./mind { best_fit, Glimpse, helps, Memory, Mind, Sight, Strategy }
 import ./night { Guests }
+import ./policy { Repute }
+import ./schedule { Schedule, Watch, Whim }
 import ./script { Script }
 import ./seats { residents, Seat }
 
@@ -105,4 +107,96 @@ pub spec fn are_own_reports(records: [Record], minds: [Mind; residents], guests:
       [Entry.was_asked]
     }
   })
+}
+
+pub spec fn is_in_town(guests: Guests, seat: Seat) -> Bool {
+  seat < residents or guests[seat - residents] is not none
+}
+
+// A watcher sees the board, and how each choice looked.
+pub spec fn glimpses_in(meetings: [Met], neighbor: Int) -> [Glimpse] {
+  meetings.flat_map(met => {
+    if met.asked != neighbor { return [] }
+    Meeting { own_standing, asker_standing, seen_as, .. } = met.meeting
+    asker_name: Repute = if asker_standing >= 0 { :good } else { :bad }
+    [Glimpse { sight: Sight { own_standing, asker_name }, seen_as }]
+  })
+}
+
+// A resident's strategy after these watches, and before the night's whim.
+pub spec fn strategy_after(
+  watches: [Watch],
+  own: Mind,
+  seat: Int,
+  meetings: [Met],
+  guests: Guests,
+) -> Strategy {
+  Watch { watcher, neighbor } = watches.last() else return own.true_strategy()
+  so_far = strategy_after(watches[..watches.size - 1], own, seat, meetings, guests)
+  copies = watcher == seat
+    and is_in_town(guests, neighbor)
+    and earned_in(meetings, neighbor) > earned_in(meetings, seat)
+
+  if copies { best_fit(so_far, glimpses_in(meetings, neighbor)) } else { so_far }
+}
+
+// Whether a resident wakes with just the mind that their own, and what they saw, lead to.
+pub spec fn wakes_as(
+  woken: Mind,
+  own: Mind,
+  seat: Int,
+  meetings: [Met],
+  guests: Guests,
+  schedule: Schedule,
+) -> Bool {
+  strategy = if schedule.whim.resident == seat {
+    schedule.whim.strategy
+  } else {
+    strategy_after(schedule.watches, own, seat, meetings, guests)
+  }
+
+  woken.true_strategy() == strategy
+    and woken.memory_list() == memories_after(meetings, own, seat, schedule.night)
+      .filter(memory => memory.who < residents and memory.night == schedule.night)
+}
+
+// A change of strategy, which was a whim if it has no model.
+pub data Conversion { who: Seat, model: Seat? }
+
+pub spec fn conversions_in(records: [Record]) -> [Conversion] {
+  records.flat_map(record => match record.event {
+    :copied(neighbor) => [Conversion { who: record.who, model: neighbor }]
+    :had_whim => [Conversion { who: record.who, model: none }]
+    else => []
+  })
+}
+
+// The watches that change a watcher's strategy.
+pub spec fn copies_due(
+  watches: [Watch],
+  minds: [Mind; residents],
+  meetings: [Met],
+  guests: Guests,
+) -> [Conversion] {
+  Watch { watcher, neighbor } = watches.last() else return []
+  earlier = watches[..watches.size - 1]
+  is_changed = strategy_after(watches, minds[watcher], watcher, meetings, guests)
+    != strategy_after(earlier, minds[watcher], watcher, meetings, guests)
+
+  copies_due(earlier, minds, meetings, guests)
+    + if is_changed { [Conversion { who: watcher, model: neighbor }] } else { [] }
+}
+
+// Those, and then the whim if it's a change.
+pub spec fn conversions_due(
+  schedule: Schedule,
+  minds: [Mind; residents],
+  meetings: [Met],
+  guests: Guests,
+) -> [Conversion] {
+  Whim { resident, strategy } = schedule.whim
+  is_changed =
+    strategy != strategy_after(schedule.watches, minds[resident], resident, meetings, guests)
+  copies_due(schedule.watches, minds, meetings, guests)
+    + if is_changed { [Conversion { who: resident, model: none }] } else { [] }
 }

@@ -73,9 +73,36 @@ pub fn Mind.sleep(edit self, night: Int) {
   @memories.retain(memory => is_resident(memory.who) and memory.night == night)
 }
 
+spec fn fit(strategy: Strategy, glimpses: [Glimpse]) -> Int {
+  glimpses.count(glimpse => {
+    would_help =
+      helps(strategy, glimpse.sight.own_standing, glimpse.sight.asker_name is :good, is_owed: false)
+    would_help == (glimpse.seen_as is :helped)
+  })
+}
+
+// The strategy that would have made the most of these choices. A tie goes to their own, and then
+// to the first that's listed.
+pub spec fn best_fit(own: Strategy, glimpses: [Glimpse]) -> Strategy {
+  opaque
+
+  most = max(
+    max(fit(:discerner, glimpses), fit(:freeloader, glimpses)),
+    max(fit(:opportunist, glimpses), fit(:helper, glimpses)),
+  )
+
+  if fit(own, glimpses) == most { return own }
+  if fit(:discerner, glimpses) == most { return :discerner }
+  if fit(:freeloader, glimpses) == most { return :freeloader }
+  if fit(:opportunist, glimpses) == most { :opportunist } else { :helper }
+}
+
 // Takes up the strategy that best explains a neighbor's conduct, unless their own explains it as
 // well. Returns whether they changed.
 pub fn Mind.imitate(edit self, glimpses: [Glimpse]) -> Bool {
+  claim @strategy == best_fit(old @strategy, glimpses) and @memories == old @memories
+  claim result == (@strategy != old @strategy)
+
   var best = @strategy
   for strategy in Strategy.all {
     if strategy.explains(glimpses) > best.explains(glimpses) { best = strategy }
@@ -85,6 +112,8 @@ pub fn Mind.imitate(edit self, glimpses: [Glimpse]) -> Bool {
 }
 
 fn Strategy.explains(self, glimpses: [Glimpse]) -> Int {
+  claim result == fit(self, glimpses)
+
   glimpses.count(glimpse => @choose(glimpse.sight, none) == glimpse.seen_as)
 }
 

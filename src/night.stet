@@ -1,8 +1,9 @@
 // One night in one town. It uses no clock and no chance, so the same inputs give the same night.
 import ./audit { are_true_to_board, is_true_meeting }
 import ./conduct {
-  are_own_choices, are_own_reports, earned_in, is_reported, outline_of, meetings_in, memories_after,
-  Met, resident_helps, turns_in, visitor_helps,
+  are_own_choices, are_own_reports, conversions_due, conversions_in, copies_due, glimpses_in,
+  is_in_town, strategy_after, wakes_as, earned_in, is_reported, outline_of, meetings_in,
+  memories_after, Met, resident_helps, turns_in, visitor_helps,
 }
 import ./events { Choice, Meeting, Report }
 import ./ledger {
@@ -44,6 +45,7 @@ pub fn is_present(guests: Guests, seat: Seat) -> Bool {
 }
 
 fn takes_place(guests: Guests, encounter: Encounter) -> Bool {
+  claim result == (is_in_town(guests, encounter.asked) and is_in_town(guests, encounter.asker))
   claim if is_resident(encounter.asked) and is_resident(encounter.asker) { result }
 
   is_present(guests, encounter.asked) and is_present(guests, encounter.asker)
@@ -136,12 +138,29 @@ pub fn play(town: Population, policy: Policy, guests: Guests, schedule: Schedule
     result.earnings[seat] == earned_in(meetings_in(result.records), seat)
   }
 
+  // At dawn the town has just the watches and the whim that were drawn. A watcher goes by conduct
+  // and earnings alone, and every change of strategy is recorded.
+  claim every seat in 0..residents {
+    wakes_as(
+      result.population.minds[seat],
+      town.minds[seat],
+      seat,
+      meetings_in(result.records),
+      guests,
+      schedule,
+    )
+  }
+
+  claim conversions_in(result.records)
+    == conversions_due(schedule, town.minds, meetings_in(result.records), guests)
+
   var ledger = Ledger.open(schedule.night, policy, town.board)
   var crowd = Crowd { minds: town.minds, guests, minds_at_dusk: proof_only(town.minds) }
   for at, encounter in schedule.encounters {
     invariant crowd.has_lived(meetings_in(ledger.records), schedule.night)
     invariant are_own_choices(meetings_in(ledger.records), town.minds, guests, schedule.night)
     invariant are_own_reports(ledger.records, town.minds, guests)
+    invariant conversions_in(ledger.records).is_empty()
     invariant are_true_to_board(ledger.records, town.board, schedule.night)
     invariant luck_in(ledger.records)
       == schedule.encounters[..at].filter(one => takes_place(guests, one))
@@ -161,6 +180,7 @@ fn Crowd.meet(edit self, edit ledger: Ledger, encounter: Encounter) {
   proved require @has_lived(meetings_in(ledger.records), ledger.night)
   claim luck_in(ledger.records) == luck_in(old ledger.records) + [encounter]
   claim @has_lived(meetings_in(ledger.records), ledger.night)
+  claim conversions_in(ledger.records) == conversions_in(old ledger.records)
   claim if are_own_choices(meetings_in(old ledger.records), @minds_at_dusk, @guests, ledger.night) {
     are_own_choices(meetings_in(ledger.records), @minds_at_dusk, @guests, ledger.night)
   }
@@ -261,6 +281,7 @@ fn record_report(edit ledger: Ledger, accused: Seat, meeting: Meeting) {
     and last.who == accused
     and last.event == :was_asked(meeting)
   claim outline_of(ledger.records) == outline_of(old ledger.records) + [:made_report, :was_reported]
+  claim conversions_in(ledger.records) == conversions_in(old ledger.records)
   claim meetings_in(ledger.records) == meetings_in(old ledger.records)
   claim if are_true_to_board(old ledger.records, ledger.opening, ledger.night) {
     are_true_to_board(ledger.records, ledger.opening, ledger.night)
@@ -284,13 +305,33 @@ fn record_report(edit ledger: Ledger, accused: Seat, meeting: Meeting) {
 
 // At dawn, watchers copy the neighbors who did better, and one resident has a whim.
 fn Crowd.reflect(edit self, edit ledger: Ledger, schedule: Schedule) {
+  proved require @has_lived(meetings_in(ledger.records), schedule.night)
+  spec meetings = meetings_in(old ledger.records)
+  claim every seat in 0..residents {
+    wakes_as(@minds[seat], @minds_at_dusk[seat], seat, meetings, @guests, schedule)
+  }
+
+  claim conversions_in(ledger.records)
+    == conversions_in(old ledger.records)
+      + conversions_due(schedule, @minds_at_dusk, meetings, @guests)
   claim outline_of(ledger.records) == outline_of(old ledger.records)
   claim meetings_in(ledger.records) == meetings_in(old ledger.records)
   claim if are_true_to_board(old ledger.records, ledger.opening, ledger.night) {
     are_true_to_board(ledger.records, ledger.opening, ledger.night)
   }
 
-  for watch in schedule.watches {
+  for at, watch in schedule.watches {
+    invariant meetings_in(ledger.records) == meetings
+    invariant every seat in 0..residents {
+      @minds[seat].true_strategy()
+          == strategy_after(schedule.watches[..at], @minds_at_dusk[seat], seat, meetings, @guests)
+        and @minds[seat].memory_list() == (old @minds)[seat].memory_list()
+    }
+
+    invariant conversions_in(ledger.records)
+      == conversions_in(old ledger.records)
+        + copies_due(schedule.watches[..at], @minds_at_dusk, meetings, @guests)
+
     if is_present(@guests, watch.neighbor)
         and @earnings[watch.neighbor] > @earnings[watch.watcher]
         and @minds[watch.watcher].imitate(glimpses_of(watch.neighbor, ledger.records)) {
@@ -305,6 +346,8 @@ fn Crowd.reflect(edit self, edit ledger: Ledger, schedule: Schedule) {
 
 // What a watcher saw of a neighbor's meetings, which is the board and how each choice looked.
 fn glimpses_of(neighbor: Seat, records: [Record]) -> List<Glimpse> {
+  claim result == glimpses_in(meetings_in(records), neighbor)
+
   records.filter_map(record => {
     if record.who != neighbor { return none }
     :was_asked(meeting) = record.event else return none
