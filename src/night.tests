@@ -143,6 +143,49 @@ test "a true strategy that doesn't show in conduct changes nothing for anyone el
   }
 }
 
+// The records that others could have seen, which leave out one resident's changes of strategy.
+fn Outcome.without_thoughts_of(self, who: Resident) -> List<Record> {
+  @records.filter(record => record.who != who or record.event is not :copied(_) | :had_whim)
+}
+
+// Two towns differ in one resident's mind. Each meeting in which that shows is taken out of the
+// schedule, and then nobody else may be able to tell the towns apart.
+test "under any rules, a true strategy reaches others only through its owner's conduct" (
+  rules: Rules,
+  guests: Guests,
+  seed: u16,
+) {
+  var plan = schedule.draw(seed, 3)
+  plan.encounters.retain(encounter => takes_place(guests, encounter))
+  who = Resident.of(plan.watches[0].neighbor) else panic("the first watch is of a resident")
+  one = season(rules, guests, seed, 2)[1].population
+  var other = copy one
+  other.minds[who] = Mind.new(each(Strategy.all))
+
+  policy = Policy { from_night: 1, rules }
+  loop {
+    (first, second) = (play(one, policy, guests, plan), play(other, policy, guests, plan))
+    (ours, theirs) = (first.without_thoughts_of(who), second.without_thoughts_of(who))
+    if ours == theirs {
+      for seat in 0..residents {
+        expect seat == who or first.population.minds[seat] == second.population.minds[seat]
+      }
+
+      return
+    }
+
+    var alike = 0
+    while ours.get(alike) == theirs.get(alike) { alike += 1 }
+    parted = [ours, theirs].filter_map(records => records.get(alike))
+    is_their_choice = parted.all(record => record.who == who and record.event is :was_asked(_))
+    is_their_report = parted.any(record => record.who == who and record.event is :made_report(_))
+    expect is_their_choice or is_their_report
+
+    met = ours[..alike].count(record => record.event is :was_asked(_))
+    _ = plan.encounters.remove(if is_their_choice { met } else { met - 1 })
+  }
+}
+
 test "the figures count every shunning that the records call wrongful, even with visitors" {
   for outcome in season(harsh, [Script { moves: [:refuse] }; beds], 1, 3) {
     wrongs = outcome.meetings().filter(((_, meeting)) => meeting.is_wrongful_shunning)
