@@ -4,6 +4,8 @@ import tasks
 import server/access_test { Customer }
 import server/request_search
 import server/scenarios { Reply, TestClient, anonymous, as_user, kill, start, wait }
+import ./schedule
+import ./seats { name_of }
 import ./stories { Story }
 
 with scenarios
@@ -248,6 +250,59 @@ test "a lying visitor hurts a town that believes every report" {
 
 fn events_of(reader: TestClient, town: Str, night: Int) -> List<Story> {
   json.decode<List<Story>>(reader.get("{town}/nights/{night}").json_at("events"))
+}
+
+// The meetings and misunderstandings between residents, as a player reads them.
+fn luck_in(told: [Story]) -> List<(Text, Text, List<Bool>)> {
+  told.filter_map(story => {
+    other = try story.other
+    if story.kind is not "helped" | "refused" | "unwitnessed" { return none }
+    if story.who.starts_with("Visitor") or other.starts_with("Visitor") { return none }
+    (
+      story.who,
+      other,
+      ["mistook", "looked as if", "no witness"].map(cue => story.text.contains(cue)),
+    )
+  })
+}
+
+test "towns with different rules and visitors have the same meetings, watches and whims" {
+  with_server(() => {
+    (ann, bo, cy) = (sign_up("ann"), sign_up("bo"), sign_up("cy"))
+    cup = host(ann, 3)
+    (elm, oak, ash) = (found(ann, cup, fair), found(bo, cup, harsh), found(cy, cup, "[]"))
+    begin(ann, cup)
+    var copies = 0
+    for night in 1..=3 {
+      expect [visit(ann, oak), visit(cy, oak), visit(bo, ash)].all(reply => reply.status() == 201)
+      if night == 2 { expect rewrite(cy, ash, harsh).status() == 200 }
+      wait(1h)
+
+      plan = schedule.draw(7, night)
+      (watches, whim) =
+        (plan.watches.map(it => (name_of(it.watcher), name_of(it.neighbor))), plan.whim)
+      at_home = events_of(ann, elm, night)
+      expect luck_in(at_home).size == 240
+      for town in [elm, oak, ash] {
+        told = events_of(ann, town, night)
+        expect luck_in(told) == luck_in(at_home) and (told == at_home) == (town == elm)
+        for story in told {
+          if story.kind == "had_whim" { expect story.who == name_of(whim.resident) }
+          if story.kind == "copied" {
+            expect watches.has((story.who, story.other else ""))
+            copies += 1
+          }
+        }
+
+        page = json.parse(ann.get("{town}/nights/{night}").body)
+        whimsical = page.at("residents").item(whim.resident)
+        expect (whimsical.at("new_strategy").opt_text() else whimsical.at("strategy").text())
+          == whim.strategy.name
+      }
+    }
+
+    expect copies > 0
+  })
 }
 
 // This audits a town as a player could, from the replies alone.

@@ -14,6 +14,12 @@ pub fn run_in_background(edit router: http.Router<Text>) {
 
 // One change plays the night in every town, so a crash can't leave one town ahead of another.
 fn fall(edit state: State, edit _tx: Tx, id: Str) {
+  // Every town is given the one schedule that the seed and the night's number lead to.
+  claim before night.play(_, _, _, given) {
+    (old state).tournaments.row(id) is some(due)
+      and given == schedule.draw(due.terms.seed, due.nights_played + 1)
+  }
+
   var tournament = state.tournaments.get(id) else panic("a tournament that's due is there")
   :running(dusk) = tournament.phase else panic("only a running tournament is due")
 
@@ -26,6 +32,17 @@ fn fall(edit state: State, edit _tx: Tx, id: Str) {
 }
 
 fn play_in(edit state: State, town_id: Str, plan: Schedule) {
+  // A town starts from where its last night left it, and what's saved is what was played.
+  claim before night.play(town, _, _, _) {
+    plan.night == 1 or (old state).populations.row(town_id) == some(town)
+  }
+
+  claim night.play.calls.size == 1
+  claim last night.play returned played
+    and state.populations.row(town_id) == some(played.population)
+    and state.chronicles.row((town_id, plan.night)) is some(saved)
+    and saved.records == played.records
+
   at_dusk = if plan.night == 1 {
     Population.new()
   } else {
