@@ -201,6 +201,45 @@ const liar = `{"moves":["help","refuse"],"reports":"everyone"}`
 
 fn visit(player: TestClient, town: Str) -> Reply { player.post("{town}/visitors", liar) }
 
+// All that's shown of a town's two nights. A rival's id is the one thing that a replay changes.
+fn history_of(reader: TestClient, town: Str, rival: Str) -> List<Text> {
+  ["nights", "nights/1", "nights/2"].map(page => {
+    reply = reader.get("{town}/{page}")
+    expect reply.status() == 200
+    reply.body.replace(rival.trim_prefix("/towns/"), "rival")
+  })
+}
+
+// Plays a tournament with a visitor twice, the second time with faults, and compares the histories.
+fn expect_same_histories(play_with_faults: fn()) {
+  with_server(() => {
+    (ann, bo) = (sign_up("ann"), sign_up("bo"))
+    (calm, stormy) = (host(ann, 2, night_seconds: 2), host(ann, 2, night_seconds: 2))
+    places = [calm, stormy].map(cup => (found(ann, cup, fair), found(bo, cup, harsh)))
+    for (elm, _) in places { expect visit(bo, elm).status() == 201 }
+    expect ann.post("{calm}/start", "").status() == 200
+    wait(5s)
+
+    expect ann.post("{stormy}/start", "").status() == 200
+    play_with_faults()
+    wait(10s)
+
+    histories = places.map(((elm, oak)) => history_of(ann, elm, oak) + history_of(ann, oak, elm))
+    expect histories[1] == histories[0]
+  })
+}
+
+// Reading histories is slow, so two tests share the faults, and each has time for all of its own.
+test "a crash or a power loss leaves no trace in any history" {
+  set_time_limit(5m)
+  expect_same_histories(() => simulate(only: [:crash, :power_loss], () => wait(3s)))
+}
+
+test "a failing disk, or any other fault, leaves no trace in any history" {
+  set_time_limit(5m)
+  expect_same_histories(() => simulate(except: [:crash, :power_loss], () => wait(3s)))
+}
+
 test "a player sends three visitors a night, each to a different rival" {
   with_server(() => {
     players = List.filled_by(5, i => sign_up("player{i}"))
