@@ -4,6 +4,7 @@ import tasks
 import server/access_test { Customer }
 import server/request_search
 import server/scenarios { Reply, TestClient, anonymous, as_user, kill, start, wait }
+import server/two_worlds
 import ./schedule
 import ./seats { name_of }
 import ./stories { Story }
@@ -453,4 +454,119 @@ test "a stranger can't start a tournament, rewrite rules or send visitors" {
 test "no sequence of requests breaks a rule" (seed: request_search.Seed) {
   set_time_limit(5m)
   request_search.run(with_server, seed, set_up_customer)
+}
+
+// Ann governs Elm, and has secrets. Bo hosts, and governs Oak.
+data Cast {
+  ann: TestClient,
+  bo: TestClient,
+  outsiders: List<TestClient>,
+  cup: Text,
+  elm: Text,
+  oak: Text,
+}
+
+fn assemble(cup_of: fn(TestClient) -> Text) -> Cast {
+  (ann, bo) = (sign_up("ann"), sign_up("bo"))
+  cup = cup_of(bo)
+  (elm, oak) = (found(ann, cup, fair), found(bo, cup, fair))
+  Cast { ann, bo, outsiders: [bo, sign_up("cy"), anonymous()], cup, elm, oak }
+}
+
+// In the next three tests, outsiders try every route in two worlds that differ in a secret. They
+// stop short of the first night, since `two_worlds` would try each word of a history in each input.
+test "no route tells others of rules that aren't in force yet" {
+  set_time_limit(5m)
+  is_started = each(false, true)
+  two_worlds.run(with_server, worlds => {
+    cast = assemble(player => host(player, 2))
+    if is_started { begin(cast.bo, cast.cup) }
+    _ = worlds.secretly_either(
+      cast.ann,
+      cast.outsiders,
+      () => rewrite(cast.ann, cast.elm, harsh),
+      () => rewrite(cast.ann, cast.elm, fair),
+    )
+    worlds.also_get(["{cast.elm}/nights/1", "{cast.elm}/residents/Ada"])
+  })
+}
+
+// Nobody is shown a script or a drawn seed, not even their owner. But `two_worlds` needs the owner
+// to be able to tell the worlds apart, so in one of them she also rewrites her rules.
+fn Cast.with_tell(self, reply: Reply) -> Reply {
+  expect reply.status() == 201 and rewrite(@ann, @elm, harsh).status() == 200
+  reply
+}
+
+test "no route tells others the script of a visitor who's still to come" {
+  set_time_limit(5m)
+  two_worlds.run(with_server, worlds => {
+    cast = assemble(player => host(player, 2))
+    begin(cast.bo, cast.cup)
+    _ = worlds.secretly_either(
+      cast.ann,
+      cast.outsiders,
+      () => cast.ann.post("{cast.oak}/visitors", `{"moves":["judge"]}`),
+      () => cast.with_tell(visit(cast.ann, cast.oak)),
+    )
+
+    worlds.also_get(["{cast.oak}/nights/1", "{cast.oak}/residents/Ada"])
+  })
+}
+
+const drawn_seed = 987_654_321_012_344
+
+fn host_drawing(player: TestClient, seed: Int) -> Reply {
+  Random.below.answer_next(seed)
+  player.post("/tournaments", `{"name":"Secret","nights":3,"night_seconds":3600}`)
+}
+
+test "no route tells anything of a drawn seed" {
+  set_time_limit(5m)
+  is_started = each(false, true)
+  two_worlds.run(with_server, worlds => {
+    cast = assemble(player => host(player, 2))
+    made = worlds.secretly_either(
+      cast.ann,
+      cast.outsiders,
+      () => host_drawing(cast.ann, 1),
+      () => cast.with_tell(host_drawing(cast.ann, drawn_seed)),
+    )
+
+    cup = "/tournaments/{made.text_at("id")}"
+    _ = found(cast.bo, cup, fair)
+    if is_started { begin(cast.ann, cup) }
+  })
+}
+
+// The status and body of each page, for each outsider.
+fn Cast.seen_by_outsiders(self) -> List<Text> {
+  town_pages = ["", "/nights", "/nights/1", "/nights/2", "/nights/3", "/residents/Ada"]
+  paths =
+    ["/tournaments", @cup] + [@elm, @oak].flat_map(town => town_pages.map(page => town + page))
+  @outsiders.flat_map(reader => paths.map(path => {
+    reply = reader.get(path)
+    "{reply.status()} {reply.body}"
+  }))
+}
+
+test "between nights too, no page shows new rules, a coming visitor or the drawn seed" {
+  with_server(() => {
+    cast = assemble(player => "/tournaments/{host_drawing(player, drawn_seed).text_at("id")}")
+    begin(cast.bo, cast.cup)
+    for rules in [harsh, "[]"] {
+      wait(1h)
+      before = cast.seen_by_outsiders()
+      expect before.all(page => not page.contains("{drawn_seed}"))
+      expect rewrite(cast.ann, cast.elm, rules).status() == 200
+      expect visit(cast.ann, cast.oak).status() == 201
+      expect cast.seen_by_outsiders() == before
+    }
+
+    // In the end, all three are out.
+    wait(1h)
+    expect cast.bo.get(cast.elm).json_at("policies.2.rules") == "[]"
+    expect cast.bo.get("{cast.oak}/nights/3").json_at("visitors.0.script") == liar
+    expect cast.bo.get(cast.cup).int_at("seed") == drawn_seed
+  })
 }
