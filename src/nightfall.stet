@@ -37,6 +37,18 @@ fn play_in(edit state: State, town_id: Str, plan: Schedule) {
     plan.night == 1 or (old state).populations.row(town_id) == some(town)
   }
 
+  // It's judged by the last rules that were written for it, for this night or an earlier one.
+  claim before night.play(_, given, _, _) {
+    given.from_night <= plan.night
+      and (old state).lawbooks.row((town_id, given.from_night))?.rules == some(given.rules)
+  }
+
+  claim before night.play(_, given, _, _) {
+    every later in given.from_night + 1..=plan.night {
+      (old state).lawbooks.row((town_id, later)) is none
+    }
+  }
+
   claim night.play.calls.size == 1
   claim last night.play returned played
     and state.populations.row(town_id) == some(played.population)
@@ -49,8 +61,8 @@ fn play_in(edit state: State, town_id: Str, plan: Schedule) {
     state.populations.get(town_id) else panic("the last night saved its population")
   }
 
-  policy =
-    state.policies_through(town_id, plan.night).last() else panic("a town is founded with rules")
+  policy = state.policies_through(town_id, plan.night).max_by(one => one.from_night)
+    else panic("a town is founded with rules")
   var guests: Guests = [none; beds]
   for bed, visit in state.visits_to(town_id, plan.night) { guests[bed] = visit.script }
 

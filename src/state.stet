@@ -123,10 +123,22 @@ pub fn State.town_of(self, tournament_id: Str, player: Str) -> (Text, Town)? {
 
 // A town's policies that start on or before a night, oldest first.
 pub fn State.policies_through(self, town_id: Str, night: Int) -> List<Policy> {
+  claim every policy in result {
+    policy.from_night <= night
+      and @lawbooks.row((town_id, policy.from_night))?.rules == some(policy.rules)
+  }
+
+  claim every from: Int {
+    if from <= night and @lawbooks.row((town_id, from)) is not none {
+      any policy in result { policy.from_night == from }
+    }
+  }
+
   @lawbooks.all()
     .under(town_id)
     .through((town_id, night))
-    .map(row => Policy { from_night: row.key().1, rules: row.value().rules })
+    .to_list()
+    .map(((key, lawbook)) => Policy { from_night: key.1, rules: lawbook.rules })
 }
 
 // A town's visitors on one night, in the order of their beds.

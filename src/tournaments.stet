@@ -68,6 +68,14 @@ fn view(state: State, id: Str, tournament: Tournament) -> TournamentView {
   }
 }
 
+// Until the end, a drawn seed makes no difference to a tournament's page, or its entry in the list.
+pub proof fn drawn_seed_is_hidden(state: State, id: Str, tournament: Tournament, seed: Seed) {
+  require not tournament.terms.is_seed_chosen and tournament.phase is not :finished
+
+  spec redrawn = Tournament { ..tournament, terms: Terms { ..tournament.terms, seed } }
+  claim identical(view(state, id, tournament), view(state, id, redrawn))
+}
+
 fn show(_: SignedIn<Text>, request: Request, id: Str) -> TournamentView {
   database.read(request, state => view(state, id, error.found(state.tournaments.get(id))))
 }

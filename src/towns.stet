@@ -17,6 +17,14 @@ data TownView is Json { id: Text, tournament: Text, name: Text, policies: List<P
 
 // Rivals see a policy only once it has been in force.
 fn view(state: State, id: Str, viewer: Str) -> TownView {
+  claim if succeeds {
+    state.towns.row(id) is some(shown)
+      and state.tournaments.row(shown.tournament) is some(cup)
+      and every policy in result.policies {
+        viewer == shown.governor or policy.from_night <= cup.nights_played
+      }
+  }
+
   town = error.found(state.towns.get(id))
   tournament = state.tournament_of(town)
   last_night = if viewer == town.governor {
