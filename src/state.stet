@@ -153,6 +153,15 @@ fn is_night_played(before: State, after: State, town_id: Str, night: Int) -> Boo
     and after.tournaments.get(town.tournament)?.nights_played == Size.of(night)
 }
 
+// Whether a change added to a town's tally just what the night that it played there came to, if
+// any.
+fn is_tally_right(before: State, after: State, town_id: Str) -> Bool {
+  town = after.towns.get(town_id) else return true
+  earlier = before.towns.get(town_id)?.tally else Tally {}
+  night = before.tournaments.get(town.tournament)?.next_night() else 1
+  town.tally == earlier.plus(after.summaries.get((town_id, night))?.tally else Tally {})
+}
+
 pub State is saved_state.Stored {
   keeps_members = true
 
@@ -166,6 +175,25 @@ pub State is saved_state.Stored {
     })
 
     tx.guard_rule("a tournament keeps the terms that its host gave it", terms_are_fixed)
+
+    // A drawn seed is shown once the phase is :finished, and towns can enter while it's :open.
+    phases_in_order = tournaments.all_changes(before.tournaments, (_, was, now) => {
+      later = now else return true
+      is_step = match (was?.phase, later.phase) {
+        (none, :open) => later.nights_played == 0
+        (some(:open), :running(_)) => later.terms.host == tx.user_id
+        (some(:open), :open) | (some(:running(_)), :running(_) | :finished) => true
+        (some(:finished), :finished) => true
+        else => false
+      }
+
+      is_step and (later.phase is :finished) == (later.nights_played == later.terms.nights)
+    })
+
+    tx.guard_rule(
+      "a tournament is started once, by its host, and ends with its last night",
+      phases_in_order,
+    )
 
     tx.guard_rule(
       "a player hosts at most 200 tournaments",
@@ -255,5 +283,13 @@ pub State is saved_state.Stored {
       "a town's people and history change only by playing the next night",
       past_is_fixed,
     )
+
+    scores_add_up = towns.all_changes(before.towns, (id, _, _) => is_tally_right(before, after, id))
+      and summaries.all_changes(
+        before.summaries,
+        ((id, _), _, _) => is_tally_right(before, after, id),
+      )
+
+    tx.guard_rule("a town's score is the sum of its nights", scores_add_up)
   }
 }

@@ -76,6 +76,52 @@ test "nights are played in order, and in every town at once" {
   })
 }
 
+const running: Phase = :running(Moment.epoch())
+
+fn set_phase(edit state: State, phase: Phase) {
+  _ = state.tournaments.update("cup", cup => { cup.phase = phase })
+}
+
+test "a tournament is started once, by its host, and ends with its last night" {
+  expect is_allowed(sample(), "ann", state => set_phase(edit state, running))
+  expect not is_allowed(sample(), "bo", state => set_phase(edit state, running))
+  expect not is_allowed(sample(), "bo", state => {
+    state.tournaments.insert("new", Tournament { ..hosted_by("bo"), nights_played: 1 })
+  })
+
+  var before = sample()
+  (night, phase) = (each(2, 3), each(Phase.open, running, :finished))
+  set_phase(edit before, running)
+  set_nights_played(edit before, night - 1)
+  expect (phase == if night == 3 { :finished } else { running })
+    == is_allowed(before, "", state => {
+      set_nights_played(edit state, night)
+      add_night(edit state, "elm", night)
+      set_phase(edit state, phase)
+    })
+}
+
+fn set_helps(edit state: State, helps: Int) {
+  _ = state.towns.update("elm", elm => { elm.tally.helps = helps })
+}
+
+test "a town's score is the sum of its nights" {
+  var before = sample()
+  set_helps(edit before, 10)
+  expect not is_allowed(before, "bo", state => set_helps(edit state, 11))
+  expect not is_allowed(before, "cy", state => {
+    state.towns.insert("oak", Town { ..town_of("cy"), tally: Tally { helps: 1 } })
+  })
+
+  total = each(5, 10, 15, 20)
+  expect (total == 15) == is_allowed(before, "", state => {
+    set_nights_played(edit state, 1)
+    add_night(edit state, "elm", 1)
+    state.summaries.put(("elm", 1), Summary { tally: Tally { helps: 5 }, fortunes: [] })
+    if total != 10 { set_helps(edit state, total) }
+  })
+}
+
 test "a town's people and history change only by playing the next night" {
   var before = sample()
   set_nights_played(edit before, 1)
