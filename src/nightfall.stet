@@ -24,7 +24,27 @@ fn fall(edit state: State, edit _tx: Tx, id: Str) {
   :running(dusk) = tournament.phase else panic("only a running tournament is due")
 
   plan = schedule.draw(tournament.terms.seed, tournament.next_night())
-  for (town_id, _) in state.towns_in(id) { play_in(edit state, town_id, plan) }
+  entered = state.towns_in(id)
+  prove every (town_id, _) in entered { state.towns.row(town_id)?.tournament == some(id) }
+  for (town_id, _) in entered {
+    invariant every any_id: Text {
+      state.towns.row(any_id)?.governor == (old state).towns.row(any_id)?.governor
+        and state.towns.row(any_id)?.tournament == (old state).towns.row(any_id)?.tournament
+    }
+
+    invariant every any_id: Text {
+      identical(state.populations.row(any_id), (old state).populations.row(any_id))
+        or (old state).towns.row(any_id)?.tournament == some(id)
+    }
+
+    invariant every key: (Text, Int) {
+      (identical(state.chronicles.row(key), (old state).chronicles.row(key))
+          and identical(state.summaries.row(key), (old state).summaries.row(key)))
+        or (key.1 == plan.night and (old state).towns.row(key.0)?.tournament == some(id))
+    }
+
+    play_in(edit state, town_id, plan)
+  }
 
   tournament.nights_played += 1
   tournament.phase = tournament.phase_after(dusk)
@@ -47,6 +67,15 @@ fn play_in(edit state: State, town_id: Str, plan: Schedule) {
     every later in given.from_night + 1..=plan.night {
       (old state).lawbooks.row((town_id, later)) is none
     }
+  }
+
+  // No other town or night is touched, and every town keeps its governor and its tournament.
+  claim state.populations.differs_only_at(old state.populations, town_id)
+  claim state.summaries.differs_only_at(old state.summaries, (town_id, plan.night))
+  claim state.chronicles.differs_only_at(old state.chronicles, (town_id, plan.night))
+  claim every id: Text {
+    state.towns.row(id)?.governor == (old state).towns.row(id)?.governor
+      and state.towns.row(id)?.tournament == (old state).towns.row(id)?.tournament
   }
 
   claim night.play.calls.size == 1

@@ -174,7 +174,9 @@ pub State is saved_state.Stored {
       none => now?.terms.host == some(tx.user_id)
     })
 
-    tx.guard_rule("a tournament keeps the terms that its host gave it", terms_are_fixed)
+    kept_terms_are_fixed =
+      tx.keeps_rule("a tournament keeps the terms that its host gave it", terms_are_fixed)
+    proved require kept_terms_are_fixed
 
     // A drawn seed is shown once the phase is :finished, and towns can enter while it's :open.
     phases_in_order = tournaments.all_changes(before.tournaments, (_, was, now) => {
@@ -217,7 +219,9 @@ pub State is saved_state.Stored {
       (_, none) => false
     })
 
-    tx.guard_rule("a town stays with its founder, in its tournament", towns_are_kept)
+    kept_towns_are_kept =
+      tx.keeps_rule("a town stays with its founder, in its tournament", towns_are_kept)
+    proved require kept_towns_are_kept
 
     tx.guard_rule(
       "a tournament has at most 12 towns",
@@ -236,10 +240,11 @@ pub State is saved_state.Stored {
         and night > tournament.nights_played
     })
 
-    tx.guard_rule(
+    kept_only_own_future = tx.keeps_rule(
       "only a governor writes a town's rules, and only for nights to come",
       only_own_future,
     )
+    proved require kept_only_own_future
 
     only_rivals = visits.all_changes(before.visits, ((town_id, night, bed), was, now) => {
       (none, some(visit)) = (was, now) else return false
@@ -279,10 +284,11 @@ pub State is saved_state.Stored {
           and is_night_played(before, after, id, tournament.nights_played)
       })
 
-    tx.guard_rule(
+    kept_past_is_fixed = tx.keeps_rule(
       "a town's people and history change only by playing the next night",
       past_is_fixed,
     )
+    proved require kept_past_is_fixed
 
     scores_add_up = towns.all_changes(before.towns, (id, _, _) => is_tally_right(before, after, id))
       and summaries.all_changes(
