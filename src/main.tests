@@ -292,6 +292,54 @@ fn events_of(reader: TestClient, town: Str, night: Int) -> List<Story> {
   json.decode<List<Story>>(reader.get("{town}/nights/{night}").json_at("events"))
 }
 
+test "each visitor follows the script that's shown for their bed, and stays one night" {
+  with_server(() => {
+    (ann, bo, cy) = (sign_up("ann"), sign_up("bo"), sign_up("cy"))
+    cup = host(ann, 2)
+    (elm, oak, ash) = (found(ann, cup, fair), found(bo, cup, fair), found(cy, cup, fair))
+    expect cy.post("{elm}/visitors", `{"moves":["refuse"]}`).status() == 201
+    expect bo.post("{elm}/visitors", `{"moves":["help"]}`).status() == 201
+    begin(ann, cup)
+    wait(2h)
+
+    (page, told) = (ann.get("{elm}/nights/1"), events_of(ann, elm, 1))
+    for bed, (home, deed) in [(ash, "refused"), (oak, "helped")] {
+      name = page.text_at("visitors.{bed}.name")
+      expect home.ends_with(page.text_at("visitors.{bed}.sent_by"))
+      expect told.count(story => story.text.starts_with("{name} {deed}")) == 10
+    }
+
+    expect told.all(story => story.who != "Visitor-3")
+    later = events_of(ann, elm, 2) + events_of(ann, oak, 1)
+    expect later.all(story => story.kind == "expired" or not story.who.starts_with("Visitor"))
+  })
+}
+
+test "rules and a visitor that arrive just as a night falls count from the night in their reply" {
+  set_time_limit(5m)
+  with_server(() => {
+    (ann, bo) = (sign_up("ann"), sign_up("bo"))
+    cup = host(ann, 2, night_seconds: 1)
+    (elm, _) = (found(ann, cup, "[]"), found(bo, cup, "[]"))
+    expect ann.post("{cup}/start", "").status() == 200
+    wait(each(900ms, 998ms, 999ms, 1000ms, 1100ms))
+    nights = simulate(only: [], () => tasks.map_index(2, i => {
+      if i == 0 {
+        rewrite(ann, elm, harsh).int_at("from_night")
+      } else {
+        visit(bo, elm).int_at("night")
+      }
+    }))
+
+    wait(2s)
+    for night in 1..=2 {
+      page = ann.get("{elm}/nights/{night}").body
+      expect page.contains("rule_number") == (night >= nights[0])
+      expect page.contains("Visitor-1 helped") == (night == nights[1])
+    }
+  })
+}
+
 // The meetings and misunderstandings between residents, as a player reads them.
 fn luck_in(told: [Story]) -> List<(Text, Text, List<Bool>)> {
   told.filter_map(story => {

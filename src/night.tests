@@ -44,6 +44,12 @@ fn percent(rules: Rules, guests: Guests, counts: fn(Meeting) -> Bool) -> Int {
   found * 100 / total
 }
 
+test "a town starts with 12 discerners, and 4 of each other strategy" {
+  strategy = each(Strategy.all)
+  followers = Population.new().minds.count(mind => mind.true_strategy() == strategy)
+  expect followers == if strategy is :discerner { 12 } else { 4 }
+}
+
 test "freeloaders thrive without rules, and helpers under fair ones" {
   expect percent([], empty_inn, meeting => meeting.choice is :helped) < 55
   expect percent(fair, empty_inn, meeting => meeting.choice is :helped) > 70
