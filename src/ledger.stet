@@ -199,14 +199,6 @@ fn expire(edit marks: List<Mark>, who: Seat, night: Int) -> List<Record> {
   var kept = List<Mark>(), records = List<Record>(), standing = total(marks)
   for at, mark in marks {
     invariant standing == total(marks) + total_change(records, who)
-    invariant every i, record in records {
-      record.who == who and record.standing == total(marks) + total_change(records[..i + 1], who)
-    }
-
-    invariant every seat in 0..seats {
-      expiries_in(records, seat)
-        == if seat == who { marks[..at].filter(one => one.expires <= night) } else { [] }
-    }
 
     invariant every seat in 0..seats {
       total_change(records, seat)

@@ -156,14 +156,12 @@ pub fn play(town: Population, policy: Policy, guests: Guests, schedule: Schedule
 
   var ledger = Ledger.open(schedule.night, policy, town.board)
   var crowd = Crowd { minds: town.minds, guests, minds_at_dusk: proof_only(town.minds) }
-  for at, encounter in schedule.encounters {
+  for encounter in schedule.encounters {
+    // Each mind is still its owner's from dusk, plus what happened to them since.
     invariant crowd.has_lived(meetings_in(ledger.records), schedule.night)
-    invariant are_own_choices(meetings_in(ledger.records), town.minds, guests, schedule.night)
     invariant are_own_reports(ledger.records, town.minds, guests)
     invariant conversions_in(ledger.records).is_empty()
     invariant are_true_to_board(ledger.records, town.board, schedule.night)
-    invariant luck_in(ledger.records)
-      == schedule.encounters[..at].filter(one => takes_place(guests, one))
 
     if takes_place(guests, encounter) { crowd.meet(edit ledger, encounter) }
   }

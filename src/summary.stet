@@ -64,8 +64,9 @@ pub fn summarize(at_dusk: Population, outcome: Outcome) -> Summary {
 
   var tally = Tally {}, times_wronged = [0; residents]
   for at, record in outcome.records {
-    invariant tally.meetings == outcome.records[..at].count(one => is_among_residents(one))
+    // Each figure counts the records so far.
     invariant tally.helps == outcome.records[..at].count(one => is_help(one))
+    invariant tally.meetings == outcome.records[..at].count(one => is_among_residents(one))
     invariant tally.wrongful_shunnings == outcome.records[..at].count(one => is_wrong(one))
     invariant every seat in 0..residents {
       times_wronged[seat] == outcome.records[..at].count(one => is_wrong_to(seat, one))
