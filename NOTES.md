@@ -12,6 +12,9 @@
 - **Who wins?** The spec has no score. Here a town gets a point when one resident helps another, and
   loses one when one wrongly shuns another.
 - **May players see true strategies?** The spec hides them only from residents, so here they may.
+- **Must a drawn seed withstand a determined search?** Here it needn't. It's one of 10^15 and feeds an
+  ordinary random generator, so a player with enough computing could try each against a played night,
+  and foresee the rest.
 
 ## Rules that must always hold
 1. Every change in a standing traces to one recorded event and one rule.
@@ -22,16 +25,20 @@
 4. All towns in a tournament face the same meetings and misunderstandings.
 5. Each night is played once, in every town or in none, whatever happens to the server.
 6. Only I write my town's rules, and rivals can send in only a few visitors.
+7. No reply gives away a drawn seed before the end, or a town's rules or a visitor's script to others
+   before their night has been played.
 
 ## Other rules
 - Anyone can sign up, enter an open tournament, and read any town's history. Each player has one town
   in a tournament, and a host needn't have one.
-- Rivals see a town's rules, and anyone sees a visitor's script, only once their night has been played.
-  A visitor can't be recalled, and beds go to whoever asks first.
-- A seed that the host chose is shown to everyone. One that was drawn is secret until the end.
+- A visitor can't be recalled, and beds go to whoever asks first. Not even their sender is shown their
+  script until their night has been played.
+- A seed that the host chose is shown to everyone. One that was drawn is secret from the host too.
 - Nights that are missed while the server is down are played as soon as it's back.
 - Every town starts with the same 12 discerners, 4 helpers, 4 opportunists and 4 freeloaders.
 - A resident remembers how each person last seemed to treat them, until the end of the next night.
+- A watcher keeps their own strategy if it explains what they saw as well as any. Other ties go to
+  discerner, freeloader, opportunist and helper, in that order.
 - A visitor stays one night. They're forgotten at dawn, and their marks expire as the next night begins.
 - A report always says that the reporter was refused. Both sides of it are judged by the names that
   they had before the meeting.

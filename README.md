@@ -76,20 +76,46 @@ has three beds.
 ## What's proved, and what isn't
 **Proved,** of any one night in any town:
 - Each standing moves by exactly the sum of its recorded changes. Each mark comes from one event and
-  the first rule that covers it, with that rule's points and lifetime, or one night for a visitor. No
-  mark that the rules call for is left out. How an event is put to the rules, as a deed and
-  two names, is only tested.
-- A night begins by removing exactly the marks whose time is up. No mark lasts over 14 nights, and an
-  unwitnessed meeting gives none unless it's reported.
-- The town has exactly the meetings and misunderstandings of the schedule that it's given, apart from
-  those of empty beds. That every town is given the same schedule is only tested.
+  the first rule that covers its deed and its two names, with that rule's points and lifetime, or one
+  night for a visitor. No mark that the rules call for is left out.
+- A night begins by removing exactly the marks whose time is up, with one record of each. No other
+  mark is removed or altered. No mark lasts over 14 nights, and an unwitnessed meeting gives none
+  unless it's reported.
+- A meeting carries the standings that were on the board just before it. A report is recorded on both
+  its sides, with those same standings.
+- Residents never go by another's true strategy. Whether they help or report, what they remember and
+  the strategy that they wake with all follow from their own mind, the standings, the meetings, what
+  was earned and the schedule. They act as the table of strategies says, and visitors as their scripts do.
+- The town has exactly the meetings, misunderstandings and watches of its schedule, apart from those
+  of empty beds, and its whim. Every change of strategy is recorded.
+- A penalty is deserved, and a shunning is wrongful, just when NOTES.md says. The night's counts of
+  meetings, helps and wrongful shunnings are those in its records.
 
-**Checked by the compiler:** a resident's strategy is a private field, and the code that plays a night
-never calls the function that shows it to players. A schedule is drawn from a seed and a night's number alone.
+**Proved,** of the server. These take the store's word for its tables:
+- Each town that plays a night is given the same schedule, drawn from the seed and the night's number
+  alone. It plays by the last rules that were written for that night or an earlier one, and after the
+  first night it starts from its saved people and marks. The records and people that are saved are
+  those that the night produced.
+- No route or job can change a tournament's terms, give a town to another player or tournament, or
+  rewrite history. Only a governor writes a town's rules, and only for nights to come. These are also
+  checked on every save.
+- A town's page shows others no policy that's still to come. Until the end, a drawn seed makes no
+  difference to how a tournament is shown. Both proofs stop at the function that builds that reply.
 
-**Checked on every save:** nights are played in order and in all towns at once, history isn't
-rewritten, only a governor writes a town's rules, and only rivals send visitors, within their limits.
+The proofs cover calls that return, so they don't rule out a panic.
 
-**Only tested:** how residents decide and copy, the figures and scores, that the replies match the
-records, who may see what, and recovery from crashes and disk faults. slow/longest.stet plays the
-largest tournament, which takes about 50 MB of memory and 33 MB of disk.
+**Checked on every save,** but not proved: nights are played in order and in all towns at once, a
+tournament is started once by its host and ends with its last night, a town's score is the sum of its
+nights, only rivals send visitors, and players stay within their limits.
+
+**Only tested:**
+- That no other reply gives away coming rules, a coming visitor's script or a drawn seed. Before the
+  first night, outsiders try every route in two worlds that differ in the secret. Between nights, a
+  fixed list of pages is compared, and searched for the seed's digits. Nothing checks timing. Played
+  nights follow from the seed, and nothing shows that it can't be worked out from them.
+- How a schedule is drawn, who a town starts with, and that booked visitors get the beds that are shown.
+- How the counts become scores, rates and ranks, that the replies match the records, and who may call
+  each route.
+- That crashes and disk faults leave no trace in any score or history.
+
+slow/longest.stet plays the largest tournament, which takes about 50 MB of memory and 33 MB of disk.
