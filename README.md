@@ -118,4 +118,5 @@ nights, only rivals send visitors, and players stay within their limits.
   each route.
 - That crashes and disk faults leave no trace in any score or history.
 
-slow/longest.stet plays the largest tournament, which takes about 50 MB of memory and 33 MB of disk.
+slow/longest.stet plays the largest tournament, which takes about 50 MB of memory and 130 MB of disk.
+About 100 MB of that is room that the store sets aside.
