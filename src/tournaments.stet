@@ -4,7 +4,7 @@ import json { Json }
 import server/http { Created, Reply, Request, Response, SignedIn }
 import server/verbs { Verbs }
 import ./state {
-  database, Name, NightCount, NightSeconds, Seed, seed_count, State, Terms, Tournament,
+  database, Name, NightCount, NightSeconds, Seed, seed_count, Terms, Tournament, Town,
 }
 
 pub fn add_routes(edit router: http.Router<Text>) {
@@ -24,9 +24,8 @@ data Placing is Json {
 }
 
 // Best first. Towns with the same score share a rank.
-fn scoreboard(state: State, id: Str) -> List<Placing> {
-  towns = state.towns_in(id).sorted_by(((_, town)) => -town.tally.score())
-  towns.map(((town_id, town)) => Placing {
+fn scoreboard(towns: [(Text, Town)]) -> List<Placing> {
+  towns.sorted_by(((_, town)) => -town.tally.score()).map(((town_id, town)) => Placing {
     id: town_id,
     name: town.name,
     rank: 1 + towns.count(((_, other)) => other.tally.score() > town.tally.score()),
@@ -48,7 +47,8 @@ data TournamentView is Json {
   towns: List<Placing>,
 }
 
-fn view(state: State, id: Str, tournament: Tournament) -> TournamentView {
+// It isn't given the State, which has a copy of the seed that the proof below doesn't vary.
+fn view(id: Str, tournament: Tournament, towns: [(Text, Town)]) -> TournamentView {
   terms = tournament.terms
   TournamentView {
     id,
@@ -64,20 +64,28 @@ fn view(state: State, id: Str, tournament: Tournament) -> TournamentView {
     next_night_at: if tournament.phase is :running(dusk) { dusk } else { none },
     // Whoever knows the seed can foresee every meeting, so either all know it or nobody does.
     seed: if terms.is_seed_chosen or tournament.phase is :finished { terms.seed } else { none },
-    towns: scoreboard(state, id),
+    towns: scoreboard(towns),
   }
 }
 
 // Until the end, a drawn seed makes no difference to a tournament's page, or its entry in the list.
-pub proof fn drawn_seed_is_hidden(state: State, id: Str, tournament: Tournament, seed: Seed) {
+pub proof fn drawn_seed_is_hidden(
+  id: Str,
+  tournament: Tournament,
+  towns: [(Text, Town)],
+  seed: Seed,
+) {
   require not tournament.terms.is_seed_chosen and tournament.phase is not :finished
 
   spec redrawn = Tournament { ..tournament, terms: Terms { ..tournament.terms, seed } }
-  claim identical(view(state, id, tournament), view(state, id, redrawn))
+  claim identical(view(id, tournament, towns), view(id, redrawn, towns))
 }
 
 fn show(_: SignedIn<Text>, request: Request, id: Str) -> TournamentView {
-  database.read(request, state => view(state, id, error.found(state.tournaments.get(id))))
+  database.read(
+    request,
+    state => view(id, error.found(state.tournaments.get(id)), state.towns_in(id)),
+  )
 }
 
 type PageSize = Int where 1 <= it <= 100
@@ -88,7 +96,7 @@ fn list(_: SignedIn<Text>, request: Request, wanted: Wanted) -> TournamentPage {
   database.read(request, state => {
     page = state.tournaments.all()
       .reversed()
-      .page(wanted.from, wanted.limit, (id, tournament) => view(state, id, tournament))
+      .page(wanted.from, wanted.limit, (id, tournament) => view(id, tournament, state.towns_in(id)))
 
     TournamentPage { tournaments: page.items, next: page.next }
   })
@@ -115,7 +123,7 @@ fn create(caller: SignedIn<Text>, request: Request, new: NewTournament) -> Respo
     id = tx.new_id()
     tournament = Tournament { terms }
     state.tournaments.insert(id, tournament)
-    Created(view(state, id, tournament)).respond()
+    Created(view(id, tournament, state.towns_in(id))).respond()
   })
 }
 
@@ -128,6 +136,6 @@ fn start(caller: SignedIn<Text>, request: Request, id: Str) -> Response {
 
     tournament.phase = tournament.phase_after(tx.now)
     state.tournaments.put(id, tournament)
-    http.json_of(200, view(state, id, tournament))
+    http.json_of(200, view(id, tournament, state.towns_in(id)))
   })
 }
