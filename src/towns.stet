@@ -25,6 +25,13 @@ fn view(state: State, id: Str, viewer: Str) -> TownView {
       }
   }
 
+  // Each has the rules that were written for its own night, so coming ones can't pass for them.
+  claim if succeeds {
+    every policy in result.policies {
+      state.lawbooks.row((id, policy.from_night)) is some(written) and policy.rules == written.rules
+    }
+  }
+
   town = error.found(state.towns.get(id))
   tournament = state.tournament_of(town)
   last_night = if viewer == town.governor {
