@@ -290,6 +290,22 @@ pub State is saved_state.Stored {
     )
     proved require kept_past_is_fixed
 
+    // The rules above tell the past from the future by `nights_played`, so it mustn't go back.
+    played_stays_played = tournaments.all_changes(before.tournaments, (_, was, now) => {
+      (now?.nights_played else 0) >= (was?.nights_played else 0)
+    })
+      and visits.all_changes(before.visits, ((town_id, night, _), _, _) => {
+        towns.get(town_id) is some(town)
+          and tournaments.get(town.tournament) is some(tournament)
+          and night > tournament.nights_played
+      })
+
+    kept_played_stays_played = tx.keeps_rule(
+      "a night that's been played stays played, with its visitors",
+      played_stays_played,
+    )
+    proved require kept_played_stays_played
+
     scores_add_up = towns.all_changes(before.towns, (id, _, _) => is_tally_right(before, after, id))
       and summaries.all_changes(
         before.summaries,

@@ -153,3 +153,16 @@ test "only rivals send visitors, a few each, for the next night" {
     }
   })
 }
+
+test "a night that's been played stays played, with its visitors" {
+  var before = sample()
+  before.towns.insert("oak", town_of("cy"))
+  before.visits.insert(("oak", 1, 0), visit_from("elm"))
+  set_nights_played(edit before, 1)
+  expect is_allowed(before, "bo", state => state.visits.insert(("oak", 2, 0), visit_from("elm")))
+  expect not is_allowed(before, "ann", state => set_nights_played(edit state, 0))
+  expect not is_allowed(before, "bo", state => state.visits.remove(("oak", 1, 0)))
+  expect not is_allowed(before, "bo", state => {
+    state.visits.put(("oak", 1, 0), Visit { sender: "elm", script: Script { moves: [:refuse] } })
+  })
+}
