@@ -84,6 +84,14 @@ fn play_in(edit state: State, town_id: Str, plan: Schedule) {
     and state.chronicles.row((town_id, plan.night)) is some(saved)
     and saved.records == played.records
 
+  // The saved figures are those of that same night, from the people that it began with.
+  claim before summary.summarize(town, given) {
+    last night.play(town, _, _, _) returned played and given == played
+  }
+
+  claim last summary.summarize returned figures
+    and state.summaries.row((town_id, plan.night)) == some(figures)
+
   at_dusk = if plan.night == 1 {
     Population.new()
   } else {
