@@ -93,6 +93,7 @@ pub spec fn is_lawful(record: Record, at: Int, night: Int, policy: Policy) -> Bo
     and mark.event == at
     and mark.policy == policy.from_night
     and mark.points == policy.rules[mark.rule].points
+    and mark.points != 0
     and mark.is_for_fault == deserves_penalty(record.event)
     and mark.expires
       == night + if is_resident(record.who) { policy.rules[mark.rule].lasts } else { 1 }
