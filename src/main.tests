@@ -1,5 +1,5 @@
 // These tests run the real server on a simulated network, disk and clock.
-import json
+import json { Json }
 import tasks
 import server/access_test { Customer }
 import server/request_search
@@ -344,8 +344,7 @@ test "rules and a visitor that arrive just as a night falls count from the night
 fn luck_in(told: [Story]) -> List<(Text, Text, List<Bool>)> {
   told.filter_map(story => {
     other = try story.other
-    if story.kind is not "helped" | "refused" | "unwitnessed" { return none }
-    if story.who.starts_with("Visitor") or other.starts_with("Visitor") { return none }
+    if not story.is_among_residents() { return none }
     (
       story.who,
       other,
@@ -469,6 +468,132 @@ test "a night's figures agree with its events, and a resident's history with the
         .int_at("nights.0.night")
       == 1
     expect ann.get("{elm}/residents/Visitor-1").status() == 404
+  })
+}
+
+// What a player reads about a night, written apart from the types that the replies are built from.
+data Person is Json {
+  name: Text,
+  strategy: Text,
+  new_strategy: Text?,
+  earned: Int,
+  standing: Int,
+  times_wrongly_shunned: Int,
+}
+
+data Victim is Json { name: Text, times: Int }
+data Followers is Json { strategy: Text, residents: Int, earned: Int }
+
+data Figures is Json {
+  night: Int,
+  score: Int,
+  cooperation_rate: F64,
+  wrongly_shunned: List<Victim>,
+  strategies: List<Followers>,
+}
+
+data NightPage is Json { overview: Figures, residents: List<Person>, events: List<Story> }
+data PersonsNight is Json { night: Int, resident: Person, events: List<Story> }
+
+fn Story.is_meeting(self) -> Bool { @kind is "helped" | "refused" | "unwitnessed" }
+fn Story.is_help(self) -> Bool { @text.starts_with("{@who} helped") }
+fn Story.is_request_by(self, name: Str) -> Bool { @is_meeting() and @other == some(name) }
+
+fn Story.is_among_residents(self) -> Bool { @is_meeting() and not @text.contains("Visitor") }
+
+// Plays three nights in a town that has a lying visitor on each, and then runs the audit.
+fn with_three_nights(audit: fn(TestClient, Str, Str, [NightPage])) {
+  with_server(() => {
+    (ann, bo) = (sign_up("ann"), sign_up("bo"))
+    cup = host(ann, 3)
+    (elm, _) = (found(ann, cup, harsh), found(bo, cup, fair))
+    begin(ann, cup)
+    pages = List.filled_by(3, i => {
+      expect visit(bo, elm).status() == 201
+      wait(1h)
+      json.decode<NightPage>(bo.get("{elm}/nights/{i + 1}").body)
+    })
+
+    audit(bo, cup, elm, pages)
+  })
+}
+
+test "each resident's earnings, standing and strategy follow from the events" {
+  with_three_nights((_, _, _, pages) => {
+    var standings = Map<Text, Int>(), strategies = Map<Text, Text>()
+    for page in pages {
+      for story in page.events { standings[story.who] = story.standing }
+
+      expect page.residents.size == 24 and page.residents.any(it => it.new_strategy is not none)
+      for person in page.residents {
+        own = page.events.filter(story => story.who == person.name)
+        requests = page.events.filter(story => story.is_request_by(person.name))
+        expect person.earned
+          == 5 * requests.count(it => it.is_help()) - own.count(it => it.is_help())
+        expect standings.get(person.name) == some(person.standing)
+        expect person.times_wrongly_shunned
+          == requests.count(story => story.text.ends_with("wrongly shunned."))
+
+        // A whim can undo a copy.
+        changes = own.count(story => story.kind is "copied" | "had_whim")
+        expect changes == 2 or (person.new_strategy is not none) == (changes == 1)
+        expect strategies.get_or_insert(person.name, person.strategy) == person.strategy
+        strategies[person.name] = person.new_strategy else person.strategy
+      }
+    }
+
+    expect pages[0].overview.strategies.map(it => (it.strategy, it.residents))
+      == [("discerner", 12), ("freeloader", 4), ("opportunist", 4), ("helper", 4)]
+  })
+}
+
+test "each night's overview and the scoreboard add up the residents, and leave out visitors" {
+  with_three_nights((reader, cup, town, pages) => {
+    var all_helps = 0, all_wrongs = 0
+    for i, NightPage { overview, residents, events } in pages {
+      helps = events.count(story => story.is_among_residents() and story.is_help())
+      wrongs = residents.sum(person => person.times_wrongly_shunned)
+      expect overview.night == i + 1 and overview.score == helps - wrongs
+      expect (overview.cooperation_rate - F64(helps) / 240.0).abs() < 0.00051
+      expect overview.wrongly_shunned
+        == residents
+          .map(person => Victim { name: person.name, times: person.times_wrongly_shunned })
+          .filter(victim => victim.times > 0)
+
+      expect overview.strategies.size == 4
+      for group in overview.strategies {
+        members = residents.filter(person => person.strategy == group.strategy)
+        expect (group.residents, group.earned) == (members.size, members.sum(it => it.earned))
+      }
+
+      all_helps += helps
+      all_wrongs += wrongs
+    }
+
+    expect json.decode<List<Figures>>(reader.get("{town}/nights").json_at("nights"))
+      == pages.map(page => page.overview)
+
+    board = reader.get(cup)
+    expect town.ends_with(board.text_at("towns.1.id"))
+    expect board.int_at("towns.1.score") == all_helps - all_wrongs
+    expect board.int_at("towns.1.wrongful_shunnings") == all_wrongs > 0
+    rate = json.decode<F64>(board.json_at("towns.1.cooperation_rate"))
+    expect (rate - F64(all_helps) / 720.0).abs() < 0.00051
+  })
+}
+
+test "a resident's history has just their own events, and the times that they asked for help" {
+  with_three_nights((reader, _, town, pages) => {
+    for seat, Person { name, .. } in pages[0].residents {
+      expected = pages.reversed().map(page => PersonsNight {
+        night: page.overview.night,
+        resident: page.residents[seat],
+        events: page.events.filter(story => story.who == name or story.is_request_by(name)),
+      })
+
+      history = reader.get("{town}/residents/{name}").json_at("nights")
+      expect json.decode<List<PersonsNight>>(history) == expected
+    }
   })
 }
 
