@@ -1,3 +1,4 @@
+import ./events { Report }
 import ./ledger { Board, Ledger }
 
 const first = Policy {
@@ -46,4 +47,22 @@ test "an expiry names the event and the rule that gave the mark, though the rule
     rule: first.rules[1],
     expires_on_night: 2,
   })
+}
+
+test "both sides of a report name the other, and say what really lay behind it" {
+  (basis, truth) = each(
+    (Basis.fair, "The report was true."),
+    (Basis.justified_refusal, "The refusal was real, but the reporter had a bad name."),
+    (Basis.misunderstanding, "It was a misunderstanding."),
+    (Basis.lie, "The report was a lie."),
+  )
+
+  report = Report { other: 1, own_standing: 0, other_standing: 0, basis }
+  sides: List<Event> = [:made_report(report), :was_reported(report)]
+  told = sides.map(event => tell(Record { who: 0, event, mark: none, standing: 0 }, 1, 0, [first]))
+  expect told.all(story => story.who == "Ada" and story.other == some("Bram"))
+  expect told.map(story => (story.kind, story.text)) == [
+    ("made_report", "Ada reported Bram. {truth}"),
+    ("was_reported", "Ada was reported by Bram. {truth}"),
+  ]
 }
