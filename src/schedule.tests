@@ -30,3 +30,27 @@ test "about 4% of names and choices are misread, and 70% of meetings are witness
   expect 1_100 < all.count(encounter => encounter.misreads_choice) < 1_300
   expect 20_700 < all.count(encounter => encounter.is_witnessed) < 21_300
 }
+
+test "six residents watch a neighbor up to three doors away, and one more watches each bed" {
+  var doors = Set<Int>()
+  for night in 1..=100 {
+    watches = draw(7, night).watches
+    local = watches.filter(watch => is_resident(watch.neighbor))
+    expect local.size == 6
+    for watch in local {
+      doors.add((Int(watch.neighbor) - watch.watcher).floor_mod(residents))
+    }
+
+    for bed in residents..seats { expect watches.count(watch => watch.neighbor == bed) == 1 }
+  }
+
+  expect doors == Set.of([1, 2, 3, 21, 22, 23])
+}
+
+test "anyone may have a whim for any strategy, so that none dies out for good" {
+  whims = List.filled_by(400, night => draw(7, night).whim)
+  expect Set.of(whims.map(whim => whim.resident)).size == residents
+  for strategy in Strategy.all {
+    expect 70 < whims.count(whim => whim.strategy == strategy) < 130
+  }
+}
