@@ -84,6 +84,19 @@ test "only a governor can write a town's rules, or see those that aren't in forc
   })
 }
 
+test "a player who logs out is shut out, and governs again when they log in" {
+  with_server(() => {
+    ann = sign_up("ann")
+    elm = found(ann, host(ann, 3), fair)
+    expect ann.post("/logout", "").status() == 204
+    expect rewrite(ann, elm, harsh).status() == 401
+    expect anonymous().post("/login", "name=ann&password=wrong+password", :form).status() == 401
+
+    login = anonymous().post("/login", "name=ann&password=ann+password", :form)
+    expect rewrite(as_user("ann").with_login(login), elm, harsh).status() == 200
+  })
+}
+
 test "a player who enters twice at once gets one town" {
   with_server(() => {
     ann = sign_up("ann")
@@ -141,6 +154,23 @@ test "nights fall on time until the last, and towns with the same rules tie" {
     expect [0, 1, 2].map(i => ended.int_at("towns.{i}.rank")) == [1, 1, 3]
     expect cruel.ends_with(ended.text_at("towns.2.id"))
     expect rewrite(ann, cruel, fair).contains("finished")
+  })
+}
+
+test "a night falls at the time that was announced for it" {
+  with_server(() => {
+    ann = sign_up("ann")
+    cup = host(ann, 2)
+    _ = found(ann, cup, fair)
+    begin(ann, cup)
+    for night in 1..=2 {
+      wait(json.decode<Moment>(ann.get(cup).json_at("next_night_at")) - Clock.now() - 1s)
+      expect ann.get(cup).int_at("nights_played") == night - 1
+      wait(2s)
+      expect ann.get(cup).int_at("nights_played") == night
+    }
+
+    expect not ann.get(cup).body.contains("next_night_at")
   })
 }
 
