@@ -742,23 +742,37 @@ test "no route tells anything of a drawn seed" {
   })
 }
 
-// The status and body of each page, for each outsider.
+const judge = `{"moves":["judge"],"reports":"nobody"}`
+
+// The status and body of each page, and of each write that's refused, for each outsider.
 fn Cast.seen_by_outsiders(self) -> List<Text> {
   town_pages = ["", "/nights", "/nights/1", "/nights/2", "/nights/3", "/residents/Ada"]
   paths =
     ["/tournaments", @cup] + [@elm, @oak].flat_map(town => town_pages.map(page => town + page))
-  @outsiders.flat_map(reader => paths.map(path => {
-    reply = reader.get(path)
-    "{reply.status()} {reply.body}"
-  }))
+  @outsiders.flat_map(reader => {
+    refusals = [
+      rewrite(reader, @elm, fair),
+      reader.post("{@oak}/visitors", judge),
+      try_to_found(reader, @cup, fair),
+      reader.post("{@cup}/start", ""),
+    ]
+
+    expect refusals.all(reply => 400 < reply.status() < 500)
+    (paths.map(path => reader.get(path)) + refusals).map(reply => "{reply.status()} {reply.body}")
+  })
 }
 
-test "between nights too, no page shows new rules, a coming visitor or the drawn seed" {
+test "between nights too, no page or refusal shows new rules, a coming visitor or the drawn seed" {
   with_server(() => {
     cast = assemble(player => "/tournaments/{host_drawing(player, drawn_seed).text_at("id")}")
+    cy = cast.outsiders[1]
+    _ = found(cy, cast.cup, fair)
     begin(cast.bo, cast.cup)
     for rules in [harsh, "[]"] {
       wait(1h)
+
+      // Cy's next try is then refused by the code that reads Oak's bookings.
+      expect cy.post("{cast.oak}/visitors", judge).status() == 201
       before = cast.seen_by_outsiders()
       expect before.all(page => not page.contains("{drawn_seed}"))
       expect rewrite(cast.ann, cast.elm, rules).status() == 200
@@ -769,7 +783,7 @@ test "between nights too, no page shows new rules, a coming visitor or the drawn
     // In the end, all three are out.
     wait(1h)
     expect cast.bo.get(cast.elm).json_at("policies.2.rules") == "[]"
-    expect cast.bo.get("{cast.oak}/nights/3").json_at("visitors.0.script") == liar
+    expect cast.bo.get("{cast.oak}/nights/3").json_at("visitors.1.script") == liar
     expect cast.bo.get(cast.cup).int_at("seed") == drawn_seed
   })
 }
