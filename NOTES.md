@@ -1,20 +1,33 @@
 # Notes
 
 ## Open questions
+- **Must a drawn seed withstand a search?** Here it doesn't. Night 1's meetings single it out among the
+  10^15, and trying them takes one core about 11 days on average, or 16 cores under a day. Whoever does
+  that can foresee the rest of a daily tournament. Stopping it takes a much longer seed, which would
+  be a text in the API, and a hash of it for each night.
+- **Will strangers be able to reach the server?** Here players are trusted. One address may sign up 600
+  accounts an hour, and the limits are for each account. Twelve accounts can take every place in a
+  tournament, keep the server playing nights as fast as it can, and store an estimated 50 GB that
+  nothing deletes. With 60 at it, someone else's tournament got 12 of the 41 nights that were due.
+  Sign-up by invitation would stop that. A limit for the whole server would let them shut others out.
 - **How can a resident copy a neighbor whose strategy they never see?** Here they copy conduct. They
   watch one neighbor for a night, and take up the strategy that best explains what they saw, which
   can be the wrong one. They can also see what that neighbor earned, which "more successful" needs.
+- **Should a watcher see meetings that had no witness?** Here they do, though the history says "There
+  was no witness." If they didn't, about one copy in eight would come out differently, and an old seed
+  would no longer replay to the same results.
 - **Who is "wrongly" shunned?** Here it's a resident who is refused while they have a bad name that
   they wouldn't have without the penalties that they didn't deserve. A penalty is deserved only for
   refusing someone who had a good name and whose name they read rightly, for being reported for such
   a refusal, or for reporting someone who helped them and seemed to. So a refusal is excused if the
-  name was bad, even if they misread it as good, and also if they misread a good name as bad.
+  name was bad, even if they misread it as good, and also if they misread a good name as bad. The count
+  includes refusals by those who never look at names, about a quarter of it under README.md's sample
+  rules. It leaves out a good name that's refused because it was misread, which would nearly double it.
 - **Who wins?** The spec has no score. Here a town gets a point when one resident helps another, and
   loses one when one wrongly shuns another.
 - **May players see true strategies?** The spec hides them only from residents, so here they may.
-- **Must a drawn seed withstand a determined search?** Here it needn't. It's one of 10^15 and feeds an
-  ordinary random generator, so a player with enough computing could try each against a played night,
-  and foresee the rest.
+- **Should players be able to look up their own towns?** Here they keep the id that they got at the
+  founding. A scoreboard doesn't say which town is theirs, and two towns may share a name.
 
 ## Rules that must always hold
 1. Every change in a standing traces to one recorded event and one rule.
@@ -25,8 +38,8 @@
 4. All towns in a tournament face the same meetings and misunderstandings.
 5. Each night is played once, in every town or in none, whatever happens to the server.
 6. Only I write my town's rules, and rivals can send in only a few visitors.
-7. No reply gives away a drawn seed before the end, or a town's rules or a visitor's script to others
-   before their night has been played.
+7. No reply gives away a drawn seed before the end, short of a search, or a town's rules or a visitor's
+   script to others before their night has been played.
 
 ## Other rules
 - Anyone can sign up, enter an open tournament, and read any town's history. Each player has one town

@@ -53,7 +53,7 @@ rules, and the first that covers an event decides it.
 
 ### A night
 Each of 24 residents asks another for help ten times. Helping costs 1 and is worth 5. A name is misread
-4% of the time, and so is a choice. Only 70% of meetings have a witness, so the rest reach the town by
+4% of the time, and so is a choice. Only 70% of meetings have a witness, so the rest reach the rules by
 reports, or not at all.
 
 | Strategy | Helps | Reports a refusal |
@@ -63,9 +63,9 @@ reports, or not at all.
 | opportunist | Only while their own standing is 0 or less | If their own name is good |
 | freeloader | Never | Always |
 
-At dawn, a few residents copy the conduct of a neighbor or visitor who earned more, and one tries a
-strategy on a whim. A town scores 1 for each help between residents, and loses 1 for each wrongful
-shunning, which NOTES.md defines.
+A few residents watch all of a neighbor's or a visitor's choices, witnessed or not. At dawn they copy
+that conduct if it earned more, and one resident tries a strategy on a whim. A town scores 1 for each
+help between residents, and loses 1 for each wrongful shunning, which NOTES.md defines.
 
 ### Visitors
 A script looks like `{"moves": ["help", "help", "refuse"], "reports": "everyone"}`. Its 1 to 10 moves
@@ -77,7 +77,7 @@ has three beds.
 **Proved,** of any one night in any town:
 - Each standing moves by exactly the sum of its recorded changes. Each mark comes from one event and
   the first rule that covers its deed and its two names, with that rule's points and lifetime, or one
-  night for a visitor. No mark that the rules call for is left out.
+  night for a visitor. No mark that the rules call for is left out, and a rule of 0 points gives none.
 - A night begins by removing exactly the marks whose time is up, with one record of each. No other
   mark is removed or altered. No mark lasts over 14 nights, and an unwitnessed meeting gives none
   unless it's reported.
@@ -94,11 +94,11 @@ has three beds.
 **Proved,** of the server. These take the store's word for its tables:
 - Each town that plays a night is given the same schedule, drawn from the seed and the night's number
   alone. It plays by the last rules that were written for that night or an earlier one, and after the
-  first night it starts from its saved people and marks. The records and people that are saved are
-  those that the night produced.
-- No route or job can change a tournament's terms, give a town to another player or tournament, or
-  rewrite history. Only a governor writes a town's rules, and only for nights to come. These are also
-  checked on every save.
+  first night it starts from its saved people and marks. The records, people and counts that are saved
+  for the night are those that it produced.
+- No route or job can change a tournament's terms, give a town to another player or tournament, take
+  back a night that's been played, or change its records or visitors. Only a governor writes a town's
+  rules, and only for nights to come. These are also checked on every save.
 - A town's page shows others no policy that's still to come. Until the end, a drawn seed makes no
   difference to how a tournament is shown. Both proofs stop at the function that builds that reply.
 
@@ -111,12 +111,13 @@ nights, only rivals send visitors, and players stay within their limits.
 **Only tested:**
 - That no other reply gives away coming rules, a coming visitor's script or a drawn seed. Before the
   first night, outsiders try every route in two worlds that differ in the secret. Between nights, a
-  fixed list of pages is compared, and searched for the seed's digits. Nothing checks timing. Played
-  nights follow from the seed, and nothing shows that it can't be worked out from them.
+  fixed list of pages and refusals is compared, and searched for the seed's digits. Nothing checks
+  timing. A drawn seed can be worked out from a played night, with the computing that NOTES.md gives.
 - How a schedule is drawn, who a town starts with, and that booked visitors get the beds that are shown.
 - How the counts become scores, rates and ranks, that the replies match the records, and who may call
   each route.
 - That crashes and disk faults leave no trace in any score or history.
 
-slow/longest.stet plays the largest tournament, which takes about 50 MB of memory and 130 MB of disk.
-About 100 MB of that is room that the store sets aside.
+slow/longest.stet plays 12 towns for 100 nights, which takes about 50 MB of memory and 130 MB of disk.
+About 100 MB of that is room that the store sets aside. With new rules and full beds every night, it's
+about 70 MB and 145 MB.

@@ -17,7 +17,7 @@ pub data Meeting {
   misread_name: Bool,  // They took the asker's good name for a bad one, or the reverse.
   choice: Choice,
   seen_as: Choice,     // What the asker and any onlooker took the choice for.
-  is_witnessed: Bool,  // Otherwise the town can only hear of it by a report.
+  is_witnessed: Bool,  // Otherwise only a report can bring it before the rules.
   is_wrongful_shunning: Bool,
 }
 
