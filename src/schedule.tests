@@ -1,3 +1,5 @@
+import codec
+import sha256
 import ./seats { is_resident }
 
 test "every resident asks and is asked equally often, and nobody meets themselves" (
@@ -53,4 +55,16 @@ test "anyone may have a whim for any strategy, so that none dies out for good" {
   for strategy in Strategy.all {
     expect 70 < whims.count(whim => whim.strategy == strategy) < 130
   }
+}
+
+// The start of a hash of all that's drawn for 100 nights.
+fn fingerprint(seed: Int) -> Text {
+  nights = List.filled_by(100, i => "{draw(seed, i + 1)}")
+  codec.hex(sha256.sha256(nights.join("\n"))[..8])
+}
+
+// Stored tournaments, and seeds that players have written down, rely on these.
+test "a number gives the nights that it always has" {
+  expect [0, 7, 999_999_999_999_999].map(seed => fingerprint(seed))
+    == ["d8861300529a4687", "4dbe9e6e373be286", "50e5e65678fd31ab"]
 }

@@ -10,12 +10,12 @@ import web
 const towns = 12
 
 data Joined is Json { token: Text }
-data Made is Json { id: Text }
+pub data Made is Json { id: Text }
 data Booking is Json { night: Int }
-data Progress is Json { nights_played: Int }
+pub data Progress is Json { nights_played: Int }
 
 // Starts the server, and waits until it says that it's ready.
-fn start() -> exec.Child {
+pub fn start() -> exec.Child {
   program = settings.program("PROGRAM") else panic("PROGRAM isn't set")
   options = exec.Start { output: :pipe, error: :inherit, overrides: exec.any_environment() }
   :started(server) = exec.start(program, options) else panic("the server didn't start")
@@ -23,10 +23,11 @@ fn start() -> exec.Child {
   server
 }
 
-fn sign_up(url: Url, name: Str) -> web.Client {
+// The route is /join or /login.
+pub fn sign_in(url: Url, route: Url, name: Str) -> web.Client {
   var api = web.Client { site: web.site(url) }
   login = json.object().put("name", name).put("password", "a long password").finish()
-  api.auth = web.bearer_from_secret(api.post_json<Joined>("/join", login).token, url)
+  api.auth = web.bearer_from_secret(api.post_json<Joined>(route, login).token, url)
   api
 }
 
@@ -40,7 +41,7 @@ fn largest_town() -> Text {
   "\{\"name\":\"{"a".repeat(60)}\",\"rules\":[{rare}{common.join(",")}]}"
 }
 
-fn wait_for_night(api: web.Client, cup: Str, night: Int) {
+pub fn wait_for_night(api: web.Client, cup: Str, night: Int) {
   deadline = Clock.monotonic() + 60s
   while api.get_json<Progress>("/tournaments/{cup}").nights_played < night {
     if Clock.monotonic() > deadline { panic("night {night} never fell") }
@@ -54,7 +55,7 @@ fn main() { play(16) }
 pub fn play(nights: Int) {
   url = settings.url("URL") else panic("URL isn't set")
   var server = start()
-  players = List.filled_by(towns, i => sign_up(url, "player{i}"))
+  players = List.filled_by(towns, i => sign_in(url, "/join", "player{i}"))
   host = players[0]
   terms = json.object().put("name", "Cup").put("nights", nights).put("night_seconds", 1).finish()
   cup = host.post_json<Made>("/tournaments", terms).id
