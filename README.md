@@ -27,7 +27,7 @@ api /towns/$town/residents/Ada    # what happened to Ada, and which rules marked
 | Route | What it does |
 |-|-|
 | `POST /join`, `/login`, `/logout` | The first two take `name` and `password`, and return the `token` that the rest need |
-| `POST /tournaments` | Takes `name`, `nights` (30, up to 100), `night_seconds` (a day, up to a week) and, to replay a schedule, `seed` |
+| `POST /tournaments` | Takes `name`, `nights` (30, up to 100), `night_seconds` (a day, up to a week) and, to replay a schedule, `seed`, which is a number below 10^15 or a text of 32 lower-case hex digits |
 | `GET /tournaments`, `/tournaments/:id` | Progress and scoreboards, newest first |
 | `POST /tournaments/:id/towns` | Founds your town, with `name` and `rules`. Up to 12 players may, before the start |
 | `POST /tournaments/:id/start` | For the host. The first night falls `night_seconds` later |

@@ -45,6 +45,46 @@ test "a tournament needs a signed-in host and terms in range" {
   })
 }
 
+// The seed is given as JSON.
+fn host_with_seed(player: TestClient, seed: Str) -> Reply {
+  player.post(
+    "/tournaments",
+    "\{\"name\":\"Cup\",\"nights\":5,\"night_seconds\":1,\"seed\":{seed}}",
+  )
+}
+
+test "a chosen seed is a number or 32 lower-case hex digits, and is shown as it was given" {
+  with_server(() => {
+    ann = sign_up("ann")
+    for seed in [
+      `"7"`,
+      `""`,
+      `"0123456789ABCDEF0123456789ABCDEF"`,
+      `"0123456789abcdef0123456789abcde"`,
+      `"0123456789abcdef0123456789abcdef0"`,
+      `"0123456789abcdef0123456789abcdeg"`,
+      "-1",
+      "1000000000000000",
+      "7.5",
+      "true",
+      "[7]",
+      `{"number":7}`,
+    ] {
+      refusal = host_with_seed(ann, seed)
+      expect refusal.status() == 400 and refusal.text_at("field") == "seed"
+    }
+
+    expect ann.get("/tournaments").int_at("tournaments.size") == 0
+    for seed in ["0", "999999999999999", `"00000000000000000000000000000007"`] {
+      made = host_with_seed(ann, seed)
+      expect made.status() == 201 and made.json_at("seed") == seed
+      kill()
+      start([])
+      expect ann.get("/tournaments/{made.text_at("id")}").json_at("seed") == seed
+    }
+  })
+}
+
 const fair =
   `[{"when":"helped","points":1,"lasts":2},{"when":"refused","other":"good","points":-3,"lasts":2}]`
 
@@ -383,6 +423,24 @@ fn luck_in(told: [Story]) -> List<(Text, Text, List<Bool>)> {
   })
 }
 
+test "hex seeds that differ only in their first or last digit have different meetings" {
+  with_server(() => {
+    ann = sign_up("ann")
+    first_nights = [
+      `"0123456789abcdef0123456789abcdef"`,
+      `"1123456789abcdef0123456789abcdef"`,
+      `"0123456789abcdef0123456789abcdee"`,
+    ].map(seed => {
+      cup = "/tournaments/{host_with_seed(ann, seed).text_at("id")}"
+      elm = found(ann, cup, fair)
+      begin(ann, cup)
+      luck_in(events_of(ann, elm, 1)).map(((asked, asker, _)) => (asked, asker))
+    })
+
+    expect Set.of(first_nights).size == 3
+  })
+}
+
 test "towns with different rules and visitors have the same meetings, watches and whims" {
   with_server(() => {
     (ann, bo, cy) = (sign_up("ann"), sign_up("bo"), sign_up("cy"))
@@ -395,7 +453,7 @@ test "towns with different rules and visitors have the same meetings, watches an
       if night == 2 { expect rewrite(cy, ash, harsh).status() == 200 }
       wait(1h)
 
-      plan = schedule.draw(7, night)
+      plan = schedule.draw(:number(7), night)
       (watches, whim) =
         (plan.watches.map(it => (name_of(it.watcher), name_of(it.neighbor))), plan.whim)
       at_home = events_of(ann, elm, night)
@@ -627,7 +685,7 @@ test "a resident's history has just their own events, and the times that they as
   })
 }
 
-// A player and their rival, with one tournament that has had a night and one that's still open.
+// A player and their rival, with one tournament that has had a night and two that are still open.
 fn set_up_customer(name: Str) -> Customer {
   (player, rival) = (sign_up(name), sign_up("{name}rival"))
   cup = host(player, 2)
@@ -639,6 +697,7 @@ fn set_up_customer(name: Str) -> Customer {
   expect player.get("{home}/nights/1").status() == 200
   expect player.get("{home}/residents/Ada").status() == 200
   _ = found(player, host(player, 1), fair)
+  expect host_with_seed(player, `"0123456789abcdef0123456789abcdef"`).status() == 201
   Customer { people: [player, rival] }
 }
 

@@ -15,7 +15,8 @@ const credulous: Rules = [Rule { when: :was_reported, own: none, other: none, po
 fn season(rules: Rules, guests: Guests, seed: Int, nights: Int) -> List<Outcome> {
   var town = Population.new(), outcomes = List<Outcome>()
   for night in 1..=nights {
-    outcome = play(town, Policy { from_night: 1, rules }, guests, schedule.draw(seed, night))
+    outcome =
+      play(town, Policy { from_night: 1, rules }, guests, schedule.draw(:number(seed), night))
     town = outcome.population
     outcomes.push(outcome)
   }
@@ -135,7 +136,7 @@ test "a true strategy that doesn't show in conduct changes nothing for anyone el
   seed: u16,
   who: Resident,
 ) {
-  var plan = schedule.draw(seed, 1)
+  var plan = schedule.draw(:number(seed), 1)
   for edit encounter in plan.encounters { encounter.misreads_name = false }
 
   var one = Population.new(), other = Population.new()
@@ -161,7 +162,7 @@ test "under any rules, a true strategy reaches others only through its owner's c
   guests: Guests,
   seed: u16,
 ) {
-  var plan = schedule.draw(seed, 3)
+  var plan = schedule.draw(:number(seed), 3)
   plan.encounters.retain(encounter => takes_place(guests, encounter))
   who = Resident.of(plan.watches[0].neighbor) else panic("the first watch is of a resident")
   one = season(rules, guests, seed, 2)[1].population

@@ -3,6 +3,7 @@
 import random
 import ./mind { Strategy }
 import ./seats { Resident, residents, Seat, seats }
+import ./seeds { Seed }
 
 // In a round, everyone asks for help once, and a resident is asked once by another resident.
 pub const rounds = 10
@@ -28,10 +29,10 @@ pub data Whim { resident: Resident, strategy: Strategy }
 // Encounters and watches are drawn for every bed, and a town skips those of its empty ones.
 pub data Schedule { night: Int, encounters: List<Encounter>, watches: List<Watch>, whim: Whim }
 
-pub fn draw(seed: Int, night: Int) -> Schedule uses nothing {
+pub fn draw(seed: Seed, night: Int) -> Schedule uses nothing {
   claim result.night == night
 
-  var rng = random.stream(seed, night), encounters = List<Encounter>()
+  var rng = random.stream(seed.for_night(night), night), encounters = List<Encounter>()
   for _ in 0..rounds {
     order = shuffled_residents(edit rng)
     for at, asked in order {

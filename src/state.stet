@@ -6,6 +6,7 @@ import ./night { Population }
 import ./policy { Policy, Rules }
 import ./script { Script }
 import ./seats { beds }
+import ./seeds { NumberSeed, Seed }
 import ./summary { Summary, Tally }
 
 pub const max_nights = 100
@@ -16,10 +17,6 @@ pub type Name = Text where 1 <= it.char_count() <= 60 and not it.is_blank()
 pub type NightCount = Int where 1 <= it <= max_nights
 pub type NightSeconds = Int where 1 <= it <= 7 * 86_400
 
-// The bound keeps a seed exact in any client's JSON.
-pub const seed_count = 1_000_000_000_000_000
-pub type Seed = Int where 0 <= it < seed_count
-
 // What a host settles when they create a tournament.
 pub data Terms {
   host: Text,
@@ -29,6 +26,32 @@ pub data Terms {
   seed: Seed,
   is_seed_chosen: Bool,
 }
+
+pub Terms is store.Row {
+  version = 2
+  fn upgrade(take old: TermsV1) -> Terms {
+    Terms {
+      host: old.host,
+      name: old.name,
+      nights: old.nights,
+      night_seconds: old.night_seconds,
+      seed: :number(old.seed),
+      is_seed_chosen: old.is_seed_chosen,
+    }
+  }
+}
+
+// Terms as they were saved while every seed was a number.
+data TermsV1 {
+  host: Text,
+  name: Name,
+  nights: NightCount,
+  night_seconds: NightSeconds,
+  seed: NumberSeed,
+  is_seed_chosen: Bool,
+}
+
+pub TermsV1 is store.Row
 
 // A running tournament has the time at which its next night falls.
 pub type Phase = open | running(Moment) | finished

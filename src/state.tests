@@ -3,7 +3,14 @@
 
 fn hosted_by(host: Str) -> Tournament {
   Tournament {
-    terms: Terms { host, name: "Cup", nights: 3, night_seconds: 1, seed: 7, is_seed_chosen: true },
+    terms: Terms {
+      host,
+      name: "Cup",
+      nights: 3,
+      night_seconds: 1,
+      seed: :number(7),
+      is_seed_chosen: true,
+    },
   }
 }
 
@@ -29,7 +36,7 @@ test "a tournament keeps the terms that its host gave it" {
   expect not is_allowed(sample(), "bo", state => state.tournaments.insert("new", hosted_by("ann")))
   expect not is_allowed(sample(), "ann", state => state.tournaments.remove("cup"))
   expect not is_allowed(sample(), "ann", state => {
-    _ = state.tournaments.update("cup", cup => { cup.terms.seed = 8 })
+    _ = state.tournaments.update("cup", cup => { cup.terms.seed = :number(8) })
   })
 }
 

@@ -3,9 +3,8 @@ import error
 import json { Json }
 import server/http { Created, Reply, Request, Response, SignedIn }
 import server/verbs { Verbs }
-import ./state {
-  database, Name, NightCount, NightSeconds, Seed, seed_count, Terms, Tournament, Town,
-}
+import ./seeds { Seed }
+import ./state { database, Name, NightCount, NightSeconds, Terms, Tournament, Town }
 
 pub fn add_routes(edit router: http.Router<Text>) {
   router.write("POST /tournaments", create)
@@ -43,7 +42,7 @@ data TournamentView is Json {
   nights_played: Int,
   night_seconds: Int,
   next_night_at: Moment?,
-  seed: Int?,
+  seed: Seed?,
   towns: List<Placing>,
 }
 
@@ -116,7 +115,7 @@ fn create(caller: SignedIn<Text>, request: Request, new: NewTournament) -> Respo
       name: new.name,
       nights: new.nights,
       night_seconds: new.night_seconds,
-      seed: new.seed else Random.below(seed_count),
+      seed: new.seed else :number(Random.below(seeds.number_count)),
       is_seed_chosen: new.seed is not none,
     }
 
