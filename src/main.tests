@@ -441,6 +441,43 @@ test "hex seeds that differ only in their first or last digit have different mee
   })
 }
 
+// Ann founds Elm with the sample rules, and Bob founds Elm with none. Returns the towns' paths.
+fn found_two_elms(ann: TestClient, bob: TestClient, cup: Str) -> List<Text> {
+  [found(ann, cup, fair), found(bob, cup, "[]")]
+}
+
+test "a drawn seed is shown at the end as 32 hex digits, which replay every night" {
+  with_server(() => {
+    (ann, bob) = (sign_up("ann"), sign_up("bob"))
+    made = ann.post("/tournaments", `{"name":"Cup","nights":5,"night_seconds":1}`)
+    cup = "/tournaments/{made.text_at("id")}"
+    towns = found_two_elms(ann, bob, cup)
+    expect not made.contains("seed") and not ann.post("{cup}/start", "").contains("seed")
+    wait(500ms)
+    for night in 0..5 {
+      expect ann.get(cup).int_at("nights_played") == night
+      expect not ann.get(cup).contains("seed") and not bob.get("/tournaments").contains("seed")
+      wait(1s)
+    }
+
+    digits = ann.get(cup).text_at("seed")
+    expect digits.size == 32 and digits.bytes.all(digit => "0123456789abcdef".has(digit))
+
+    remade = host_with_seed(ann, json.quote(digits))
+    expect remade.text_at("seed") == digits
+    replay = "/tournaments/{remade.text_at("id")}"
+    twins = found_two_elms(ann, bob, replay)
+    begin(ann, replay)
+    for i, town in twins {
+      score = "towns.{i}.score"
+      expect ann.get(replay).int_at(score) == ann.get(cup).int_at(score)
+      for night in 1..=5 {
+        expect events_of(ann, town, night) == events_of(ann, towns[i], night)
+      }
+    }
+  })
+}
+
 test "towns with different rules and visitors have the same meetings, watches and whims" {
   with_server(() => {
     (ann, bo, cy) = (sign_up("ann"), sign_up("bo"), sign_up("cy"))
