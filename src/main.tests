@@ -1,4 +1,5 @@
 // These tests run the real server on a simulated network, disk and clock.
+import codec
 import json { Json }
 import tasks
 import server/access_test { Customer }
@@ -474,6 +475,25 @@ test "a drawn seed is shown at the end as 32 hex digits, which replay every nigh
       for night in 1..=5 {
         expect events_of(ann, town, night) == events_of(ann, towns[i], night)
       }
+    }
+  })
+}
+
+// A seed that's padded, or stretched from a shorter one, would be as easy to find as that one.
+test "all 128 bits of a drawn seed come from the system, afresh for each tournament" (
+  draws: [[u8; 16]; 2],
+) {
+  with_server(() => {
+    ann = sign_up("ann")
+    for bits in draws {
+      Random.bytes.answer_next(bits)
+      made = ann.post("/tournaments", `{"name":"Cup","nights":1,"night_seconds":1}`)
+      expect made.status() == 201
+      cup = "/tournaments/{made.text_at("id")}"
+      _ = found(ann, cup, "[]")
+      expect ann.post("{cup}/start", "").status() == 200
+      wait(2s)
+      expect ann.get(cup).text_at("seed") == codec.hex(bits)
     }
   })
 }

@@ -201,6 +201,17 @@ pub State is saved_state.Stored {
       tx.keeps_rule("a tournament keeps the terms that its host gave it", terms_are_fixed)
     proved require kept_terms_are_fixed
 
+    // Any number can be found by trying them all against a played night. Tournaments that were
+    // stored with a drawn number keep it.
+    drawn_seeds_are_long = tournaments.all_changes(before.tournaments, (_, was, now) => {
+      (none, some(created)) = (was, now) else return true
+      created.terms.is_seed_chosen or created.terms.seed is :hex(_)
+    })
+
+    kept_drawn_seeds_are_long =
+      tx.keeps_rule("a new tournament's secret seed has 128 bits", drawn_seeds_are_long)
+    proved require kept_drawn_seeds_are_long
+
     // A drawn seed is shown once the phase is :finished, and towns can enter while it's :open.
     phases_in_order = tournaments.all_changes(before.tournaments, (_, was, now) => {
       later = now else return true

@@ -40,6 +40,18 @@ test "a tournament keeps the terms that its host gave it" {
   })
 }
 
+test "a new tournament's secret seed has 128 bits, and a stored one keeps its number" {
+  var cup = hosted_by("bo")
+  cup.terms.seed = each(Seed.number(7), :hex("0123456789abcdef0123456789abcdef"))
+  cup.terms.is_seed_chosen = each(false, true)
+  expect (cup.terms.is_seed_chosen or cup.terms.seed != :number(7))
+    == is_allowed(sample(), "bo", state => state.tournaments.insert("new", cup))
+
+  var before = State {}
+  before.tournaments.insert("cup", cup)
+  expect is_allowed(before, "bo", state => set_phase(edit state, running))
+}
+
 test "a player hosts at most 200 tournaments" {
   count = each(200, 201)
   expect (count == 200) == is_allowed(sample(), "bo", state => {
