@@ -1,10 +1,6 @@
 # Notes
 
 ## Open questions
-- **Must a drawn seed withstand a search?** Here it doesn't. Night 1's meetings single it out among the
-  10^15, and trying them takes one core about 11 days on average, or 16 cores under a day. Whoever does
-  that can foresee the rest of a daily tournament. Stopping it takes a much longer seed, which would
-  be a text in the API, and a hash of it for each night.
 - **Will strangers be able to reach the server?** Here players are trusted. One address may sign up 600
   accounts an hour, and the limits are for each account. Twelve accounts can take every place in a
   tournament, keep the server playing nights as fast as it can, and store an estimated 50 GB that
@@ -38,8 +34,11 @@
 4. All towns in a tournament face the same meetings and misunderstandings.
 5. Each night is played once, in every town or in none, whatever happens to the server.
 6. Only I write my town's rules, and rivals can send in only a few visitors.
-7. No reply gives away a drawn seed before the end, short of a search, or a town's rules or a visitor's
-   script to others before their night has been played.
+7. Until the end, nobody can learn a newly drawn seed, or foresee a night from it, by what the server
+   shows. No reply gives away a town's rules or a visitor's script to others before their night has
+   been played.
+8. A seed, in either form, always replays the same nights, and stored tournaments go on as they would
+   have.
 
 ## Other rules
 - Anyone can sign up, enter an open tournament, and read any town's history. Each player has one town
@@ -47,6 +46,7 @@
 - A visitor can't be recalled, and beds go to whoever asks first. Not even their sender is shown their
   script until their night has been played.
 - A seed that the host chose is shown to everyone. One that was drawn is secret from the host too.
+- A text and a number are different seeds, even `"00000000000000000000000000000007"` and 7.
 - Nights that are missed while the server is down are played as soon as it's back.
 - Every town starts with the same 12 discerners, 4 helpers, 4 opportunists and 4 freeloaders.
 - A resident remembers how each person last seemed to treat them, until the end of the next night.

@@ -27,7 +27,7 @@ api /towns/$town/residents/Ada    # what happened to Ada, and which rules marked
 | Route | What it does |
 |-|-|
 | `POST /join`, `/login`, `/logout` | The first two take `name` and `password`, and return the `token` that the rest need |
-| `POST /tournaments` | Takes `name`, `nights` (30, up to 100), `night_seconds` (a day, up to a week) and, to replay a schedule, `seed`, which is a number below 10^15 or a text of 32 lower-case hex digits |
+| `POST /tournaments` | Takes `name`, `nights` (30, up to 100), `night_seconds` (a day, up to a week) and, to replay a schedule, `seed` |
 | `GET /tournaments`, `/tournaments/:id` | Progress and scoreboards, newest first |
 | `POST /tournaments/:id/towns` | Founds your town, with `name` and `rules`. Up to 12 players may, before the start |
 | `POST /tournaments/:id/start` | For the host. The first night falls `night_seconds` later |
@@ -39,6 +39,14 @@ api /towns/$town/residents/Ada    # what happened to Ada, and which rules marked
 | `GET /towns/:id/residents/:name` | One resident's history, latest night first |
 
 Tournaments and a resident's history come in pages. Set `?limit=`, and pass a reply's `next` as `?from=`.
+
+### Seeds
+All of a tournament's luck follows from its seed. You may choose one, as a whole number from 0 to
+10^15 - 1 or a text of 32 lower-case hex digits, and it's shown from the start as you gave it. Otherwise
+the server draws 128 secret bits, and shows them at the end as such a text.
+
+Tournaments that were stored when drawn seeds were numbers keep theirs. **Those can still be searched
+for** from a played night, in about 11 days on one core, and whoever finds one can foresee the rest.
 
 ### Rules
 A standing is the sum of someone's unexpired marks, and below 0 is a bad name. A town has up to 20

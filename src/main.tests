@@ -230,7 +230,7 @@ test "a drawn seed is secret until the end, and the newest tournament is listed 
     )
 
     wait(24h)
-    expect ann.get(cup).int_at("seed") >= 0
+    expect ann.get(cup).text_at("seed").size == 32
   })
 }
 
@@ -833,10 +833,11 @@ test "no route tells others the script of a visitor who's still to come" {
   })
 }
 
-const drawn_seed = 987_654_321_012_344
+const drawn_seed = "9b7c5d3e1f0a2b4c6d8e9f7a5b3c1d0e"
 
-fn host_drawing(player: TestClient, seed: Int) -> Reply {
-  Random.below.answer_next(seed)
+// The seed is the request's first draw of random bytes. The store makes the later ones.
+fn host_drawing(player: TestClient, seed: Str) -> Reply {
+  Random.bytes.answer_next(codec.from_hex(seed) else panic("a drawn seed is in hex"))
   player.post("/tournaments", `{"name":"Secret","nights":3,"night_seconds":3600}`)
 }
 
@@ -848,7 +849,7 @@ test "no route tells anything of a drawn seed" {
     made = worlds.secretly_either(
       cast.ann,
       cast.outsiders,
-      () => host_drawing(cast.ann, 1),
+      () => host_drawing(cast.ann, "00000000000000000000000000000001"),
       () => cast.with_tell(host_drawing(cast.ann, drawn_seed)),
     )
 
@@ -890,7 +891,7 @@ test "between nights too, no page or refusal shows new rules, a coming visitor o
       // Cy's next try is then refused by the code that reads Oak's bookings.
       expect cy.post("{cast.oak}/visitors", judge).status() == 201
       before = cast.seen_by_outsiders()
-      expect before.all(page => not page.contains("{drawn_seed}"))
+      expect before.all(page => not page.contains(drawn_seed))
       expect rewrite(cast.ann, cast.elm, rules).status() == 200
       expect visit(cast.ann, cast.oak).status() == 201
       expect cast.seen_by_outsiders() == before
@@ -900,6 +901,6 @@ test "between nights too, no page or refusal shows new rules, a coming visitor o
     wait(1h)
     expect cast.bo.get(cast.elm).json_at("policies.2.rules") == "[]"
     expect cast.bo.get("{cast.oak}/nights/3").json_at("visitors.1.script") == liar
-    expect cast.bo.get(cast.cup).int_at("seed") == drawn_seed
+    expect cast.bo.get(cast.cup).text_at("seed") == drawn_seed
   })
 }

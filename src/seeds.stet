@@ -1,10 +1,10 @@
 // The seed from which all of a tournament's luck follows.
+import codec
 import json { Json }
 import sha256
 
 // The bound keeps a number exact in any client's JSON.
-pub const number_count = 1_000_000_000_000_000
-pub type NumberSeed = Int where 0 <= it < number_count
+pub type NumberSeed = Int where 0 <= it < 1_000_000_000_000_000
 
 // 128 bits, which are too many to search.
 pub type HexSeed = Text
@@ -13,6 +13,8 @@ pub type HexSeed = Text
 
 pub type Seed = number(NumberSeed) | hex(HexSeed)
 pub Seed is Json { tag = :untagged }
+
+pub fn draw_secret() -> Seed { :hex(codec.hex(Random.bytes(16))) }
 
 // What one night's generator starts from. That generator keeps no secrets, so whoever reads the
 // night may be able to work this out. For a hex seed it's a keyed hash, which is no help in finding

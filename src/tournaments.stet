@@ -109,13 +109,14 @@ data NewTournament is Json {
 }
 
 fn create(caller: SignedIn<Text>, request: Request, new: NewTournament) -> Response {
+  seed = new.seed else seeds.draw_secret()
   database.write(request, caller, (state, tx) => {
     terms = Terms {
       host: tx.user_id,
       name: new.name,
       nights: new.nights,
       night_seconds: new.night_seconds,
-      seed: new.seed else :number(Random.below(seeds.number_count)),
+      seed,
       is_seed_chosen: new.seed is not none,
     }
 
