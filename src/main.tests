@@ -138,6 +138,32 @@ test "a player who logs out is shut out, and governs again when they log in" {
   })
 }
 
+// Tries a name, which is given as JSON, for a new tournament and for a town in another.
+fn try_name(player: TestClient, cup: Str, name: Str) -> List<Reply> {
+  [
+    player.post("/tournaments", "\{\"name\":{name}}"),
+    player.post("{cup}/towns", "\{\"name\":{name},\"rules\":[]}"),
+  ]
+}
+
+test "a new town or tournament can't have a control character in its name" {
+  with_server(() => {
+    ann = sign_up("ann")
+    cup = host(ann, 3)
+    before = ann.get("/tournaments").body
+    for name in [`"Elm\u001b[2J\nAsh"`, `"a\u0000"`, `"a\tb"`, `"a\u009b"`] {
+      for refusal in try_name(ann, cup, name) {
+        expect refusal.status() == 400 and refusal.text_at("field") == "name"
+      }
+    }
+
+    expect ann.get("/tournaments").body == before
+    for made in try_name(ann, cup, `"Élm 🌳"`) {
+      expect made.status() == 201 and made.text_at("name") == "Élm 🌳"
+    }
+  })
+}
+
 test "a player who enters twice at once gets one town" {
   with_server(() => {
     ann = sign_up("ann")
