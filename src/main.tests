@@ -164,6 +164,19 @@ test "a new town or tournament can't have a control character in its name" {
   })
 }
 
+test "a name is refused for just the characters up to U+001F, and from U+007F to U+009F" {
+  with_server(() => {
+    ann = sign_up("ann")
+    var cup = host(ann, 3)
+    for code in List.filled_by(0xa2, i => i) + [0xad, 0x200d, 0x2028, 0x202e] {
+      is_control = code <= 0x1f or 0x7f <= code <= 0x9f
+      replies = try_name(ann, cup, "\"a\\u{code.hex(4)}\"")
+      expect replies.all(reply => reply.status() == if is_control { 400 } else { 201 })
+      if not is_control { cup = "/tournaments/{replies[0].text_at("id")}" }
+    }
+  })
+}
+
 test "a player who enters twice at once gets one town" {
   with_server(() => {
     ann = sign_up("ann")

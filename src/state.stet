@@ -257,6 +257,20 @@ pub State is saved_state.Stored {
       tx.keeps_rule("a town stays with its founder, in its tournament", towns_are_kept)
     proved require kept_towns_are_kept
 
+    // Rivals print these on their terminals. A name that's already stored may stay as it is.
+    names_are_printable = tournaments.all_changes(before.tournaments, (_, was, now) => {
+      later = now else return true
+      was?.terms.name == some(later.terms.name) or not later.terms.name.has_controls()
+    })
+      and towns.all_changes(before.towns, (_, was, now) => {
+        later = now else return true
+        was?.name == some(later.name) or not later.name.has_controls()
+      })
+
+    kept_names_are_printable =
+      tx.keeps_rule("a new name has no control characters", names_are_printable)
+    proved require kept_names_are_printable
+
     tx.guard_rule(
       "a tournament has at most 12 towns",
       towns.all_new_values(

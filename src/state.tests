@@ -66,6 +66,29 @@ test "a town stays with its founder, in its tournament" {
   expect not is_allowed(sample(), "bo", state => state.towns.remove("elm"))
 }
 
+test "a new name has no control characters, and a stored one may keep them" {
+  name: Name = each("Elm Ash", "Elm\nAsh")
+  var cup = hosted_by("cy")
+  cup.terms.name = name
+  town = Town { ..town_of("cy"), name }
+  is_plain = name == "Elm Ash"
+  expect is_plain == is_allowed(sample(), "cy", state => state.tournaments.insert("new", cup))
+  expect is_plain == is_allowed(sample(), "cy", state => state.towns.insert("oak", town))
+  expect is_plain == is_allowed(sample(), "bo", state => {
+    _ = state.towns.update("elm", elm => { elm.name = name })
+  })
+
+  var before = State {}
+  before.tournaments.insert("cup", cup)
+  before.towns.insert("elm", town)
+  expect is_allowed(before, "", state => {
+    set_nights_played(edit state, 1)
+    add_night(edit state, "elm", 1)
+    state.summaries.put(("elm", 1), Summary { tally: Tally { helps: 5 }, fortunes: [] })
+    set_helps(edit state, 5)
+  })
+}
+
 test "only a governor writes a town's rules, and only for nights to come" {
   var before = sample()
   _ = before.tournaments.update("cup", cup => { cup.nights_played = 1 })
