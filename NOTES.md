@@ -39,6 +39,7 @@
    been played.
 8. A seed, in either form, always replays the same nights, and stored tournaments go on as they would
    have.
+9. No new town or tournament has a control character in its name. Stored names stay as they are.
 
 ## Other rules
 - Anyone can sign up, enter an open tournament, and read any town's history. Each player has one town

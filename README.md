@@ -38,6 +38,9 @@ api /towns/$town/residents/Ada    # what happened to Ada, and which rules marked
 | `GET /towns/:id/nights/:night` | One night's residents, visitors and events, with the rule behind each change |
 | `GET /towns/:id/residents/:name` | One resident's history, latest night first |
 
+A town's or a tournament's name has 1 to 60 characters, isn't blank, and can't hold U+0000 to U+001F
+or U+007F to U+009F. One that was stored before those were refused is shown as it is.
+
 Tournaments and a resident's history come in pages. Set `?limit=`, and pass a reply's `next` as `?from=`.
 
 ### Seeds

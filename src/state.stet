@@ -13,7 +13,10 @@ pub const max_nights = 100
 pub const max_towns = 12
 pub const max_visitors_sent = 3  // by one player, for one night of a tournament
 
+// A stored name may hold control characters, but a request can't give one.
 pub type Name = Text where 1 <= it.char_count() <= 60 and not it.is_blank()
+pub type NewName = Name where not it.has_controls(), "can't hold control characters"
+
 pub type NightCount = Int where 1 <= it <= max_nights
 pub type NightSeconds = Int where 1 <= it <= 7 * 86_400
 

@@ -4,7 +4,7 @@ import json { Json }
 import server/http { Created, Reply, Request, Response, SignedIn }
 import server/verbs { Verbs }
 import ./seeds { Seed }
-import ./state { database, Name, NightCount, NightSeconds, Terms, Tournament, Town }
+import ./state { database, NewName, NightCount, NightSeconds, Terms, Tournament, Town }
 
 pub fn add_routes(edit router: http.Router<Text>) {
   router.write("POST /tournaments", create)
@@ -102,7 +102,7 @@ fn list(_: SignedIn<Text>, request: Request, wanted: Wanted) -> TournamentPage {
 }
 
 data NewTournament is Json {
-  name: Name,
+  name: NewName,
   nights: NightCount = 30,
   night_seconds: NightSeconds = 86_400,
   seed: Seed?,

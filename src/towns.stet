@@ -4,7 +4,7 @@ import json { Json }
 import server/http { Created, Reply, Request, Response, SignedIn }
 import server/verbs { Verbs }
 import ./policy { Rule, Rules }
-import ./state { database, Lawbook, Name, State, Town }
+import ./state { database, Lawbook, NewName, State, Town }
 
 pub fn add_routes(edit router: http.Router<Text>) {
   router.write("POST /tournaments/:id/towns", found)
@@ -50,7 +50,7 @@ fn show(caller: SignedIn<Text>, request: Request, id: Str) -> TownView {
   database.read(request, state => view(state, id, caller.id))
 }
 
-data NewTown is Json { name: Name, rules: Rules }
+data NewTown is Json { name: NewName, rules: Rules }
 
 fn found(caller: SignedIn<Text>, request: Request, id: Str, new: NewTown) -> Response {
   database.write(request, caller, (state, tx) => {
