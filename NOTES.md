@@ -1,29 +1,7 @@
 # Notes
 
 ## Open questions
-- **Will strangers be able to reach the server?** Here players are trusted. One address may sign up 600
-  accounts an hour, and the limits are for each account. Twelve accounts can take every place in a
-  tournament, keep the server playing nights as fast as it can, and store an estimated 50 GB that
-  nothing deletes. With 60 at it, someone else's tournament got 12 of the 41 nights that were due.
-  Sign-up by invitation would stop that. A limit for the whole server would let them shut others out.
-- **How can a resident copy a neighbor whose strategy they never see?** Here they copy conduct. They
-  watch one neighbor for a night, and take up the strategy that best explains what they saw, which
-  can be the wrong one. They can also see what that neighbor earned, which "more successful" needs.
-- **Should a watcher see meetings that had no witness?** Here they do, though the history says "There
-  was no witness." If they didn't, about one copy in eight would come out differently, and an old seed
-  would no longer replay to the same results.
-- **Who is "wrongly" shunned?** Here it's a resident who is refused while they have a bad name that
-  they wouldn't have without the penalties that they didn't deserve. A penalty is deserved only for
-  refusing someone who had a good name and whose name they read rightly, for being reported for such
-  a refusal, or for reporting someone who helped them and seemed to. So a refusal is excused if the
-  name was bad, even if they misread it as good, and also if they misread a good name as bad. The count
-  includes refusals by those who never look at names, about a quarter of it under README.md's sample
-  rules. It leaves out a good name that's refused because it was misread, which would nearly double it.
-- **Who wins?** The spec has no score. Here a town gets a point when one resident helps another, and
-  loses one when one wrongly shuns another.
-- **May players see true strategies?** The spec hides them only from residents, so here they may.
-- **Should players be able to look up their own towns?** Here they keep the id that they got at the
-  founding. A scoreboard doesn't say which town is theirs, and two towns may share a name.
+None.
 
 ## Rules that must always hold
 1. Every change in a standing traces to one recorded event and one rule.
@@ -40,10 +18,23 @@
 8. A seed, in either form, always replays the same nights, and stored tournaments go on as they would
    have.
 9. No new town or tournament has a control character in its name. Stored names stay as they are.
+10. I'm told which towns are mine: all of them, and no others.
 
 ## Other rules
-- Anyone can sign up, enter an open tournament, and read any town's history. Each player has one town
-  in a tournament, and a host needn't have one.
+- Players are trusted colleagues, so sign-up is open, and limits are for each account alone.
+- Residents copy conduct. They watch one neighbor for a night, and see what that neighbor earned and
+  all of their choices, witnessed or not. They take up the strategy that best explains what they saw,
+  which can be the wrong one.
+- A resident is wrongly shunned if they're refused while they have a bad name that they wouldn't have
+  without the penalties that they didn't deserve. A penalty is deserved only for refusing someone who
+  had a good name and whose name they read rightly, for being reported for such a refusal, or for
+  reporting someone who helped them and seemed to. So a refusal is excused if the name was bad, even if
+  they misread it as good, and also if they misread a good name as bad. The count includes refusals by
+  those who never look at names, and leaves out a good name that's refused because it was misread.
+- A town gets a point when one resident helps another, and loses one when one wrongly shuns another.
+- Players may see true strategies.
+- Any player can enter an open tournament, and read any town's history. Each player has one town in
+  a tournament, and a host needn't have one.
 - A visitor can't be recalled, and beds go to whoever asks first. Not even their sender is shown their
   script until their night has been played.
 - A seed that the host chose is shown to everyone. One that was drawn is secret from the host too.

@@ -3,6 +3,9 @@
 An HTTP service for a policy tournament. Each player writes the rules for earning and losing a good
 name in a town, and sees whether helpful residents or freeloaders thrive.
 
+**Keep the server out of strangers' reach.** Anyone who can reach it can sign up as often as they like,
+and so fill every tournament, hold up others' nights and use up the disk.
+
 ## Play
 Build it with `stet build`, and run `tmp/main`. It listens on 127.0.0.1:8080 and keeps its data in
 data/, unless `HOST`, `PORT` or `DATA` say otherwise. This plays ten nights, a second apart:
