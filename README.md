@@ -31,7 +31,7 @@ api /towns/$town/residents/Ada    # what happened to Ada, and which rules marked
 |-|-|
 | `POST /join`, `/login`, `/logout` | The first two take `name` and `password`, and return the `token` that the rest need |
 | `POST /tournaments` | Takes `name`, `nights` (30, up to 100), `night_seconds` (a day, up to a week) and, to replay a schedule, `seed` |
-| `GET /tournaments`, `/tournaments/:id` | Progress and scoreboards, newest first |
+| `GET /tournaments`, `/tournaments/:id` | Progress and scoreboards, newest first. A town's `yours` says whether you govern it |
 | `POST /tournaments/:id/towns` | Founds your town, with `name` and `rules`. Up to 12 players may, before the start |
 | `POST /tournaments/:id/start` | For the host. The first night falls `night_seconds` later |
 | `GET /towns/:id` | A town's policies so far |

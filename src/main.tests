@@ -486,6 +486,28 @@ fn found_two_elms(ann: TestClient, bob: TestClient, cup: Str) -> List<Text> {
   [found(ann, cup, fair), found(bob, cup, "[]")]
 }
 
+test "every scoreboard tells each player which of two Elms is theirs" {
+  with_server(() => {
+    (ann, bob, cy) = (sign_up("ann"), sign_up("bob"), sign_up("cy"))
+    cup = "/tournaments/{host_with_seed(ann, "7").text_at("id")}"
+    _ = found_two_elms(ann, bob, cup)
+    started = ann.post("{cup}/start", "")
+    expect [0, 1].map(i => started.json_at("towns.{i}.yours")) == ["true", "false"]
+    wait(6s)
+
+    ended = ann.get(cup)
+    expect ended.json_at("seed") == "7" and ended.int_at("towns.1.wrongful_shunnings") == 21
+    expect [0, 1].map(i => (ended.int_at("towns.{i}.rank"), ended.int_at("towns.{i}.score")))
+      == [(1, 969), (2, 793)]
+
+    for (player, yours) in [(ann, [false, true]), (bob, [true, false]), (cy, [false, false])] {
+      page = player.get(cup)
+      expect [0, 1].all(i => page.json_at("towns.{i}.yours") == "{yours[i]}")
+      expect player.get("/tournaments").json_at("tournaments.0.towns") == page.json_at("towns")
+    }
+  })
+}
+
 test "a drawn seed is shown at the end as 32 hex digits, which replay every night" {
   with_server(() => {
     (ann, bob) = (sign_up("ann"), sign_up("bob"))

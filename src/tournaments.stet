@@ -16,6 +16,7 @@ pub fn add_routes(edit router: http.Router<Text>) {
 data Placing is Json {
   id: Text,
   name: Text,
+  yours: Bool,
   rank: Int,
   score: Int,
   cooperation_rate: F64?,
@@ -23,10 +24,24 @@ data Placing is Json {
 }
 
 // Best first. Towns with the same score share a rank.
-fn scoreboard(towns: [(Text, Town)]) -> List<Placing> {
+fn scoreboard(towns: [(Text, Town)], viewer: Str) -> List<Placing> {
+  // No town is left out, and each is marked as the viewer's just if they govern it.
+  claim every (id, town) in towns {
+    any placing in result {
+      placing.id == id and placing.yours == (town.governor == viewer)
+    }
+  }
+
+  claim every placing in result {
+    any (id, town) in towns {
+      placing.id == id and placing.yours == (town.governor == viewer)
+    }
+  }
+
   towns.sorted_by(((_, town)) => -town.tally.score()).map(((town_id, town)) => Placing {
     id: town_id,
     name: town.name,
+    yours: town.governor == viewer,
     rank: 1 + towns.count(((_, other)) => other.tally.score() > town.tally.score()),
     score: town.tally.score(),
     cooperation_rate: town.tally.cooperation_rate(),
@@ -47,7 +62,7 @@ data TournamentView is Json {
 }
 
 // It isn't given the State, which has a copy of the seed that the proof below doesn't vary.
-fn view(id: Str, tournament: Tournament, towns: [(Text, Town)]) -> TournamentView {
+fn view(id: Str, tournament: Tournament, towns: [(Text, Town)], viewer: Str) -> TournamentView {
   terms = tournament.terms
   TournamentView {
     id,
@@ -63,7 +78,7 @@ fn view(id: Str, tournament: Tournament, towns: [(Text, Town)]) -> TournamentVie
     next_night_at: if tournament.phase is :running(dusk) { dusk } else { none },
     // Whoever knows the seed can foresee every meeting, so either all know it or nobody does.
     seed: if terms.is_seed_chosen or tournament.phase is :finished { terms.seed } else { none },
-    towns: scoreboard(towns),
+    towns: scoreboard(towns, viewer),
   }
 }
 
@@ -72,18 +87,19 @@ pub proof fn drawn_seed_is_hidden(
   id: Str,
   tournament: Tournament,
   towns: [(Text, Town)],
+  viewer: Str,
   seed: Seed,
 ) {
   require not tournament.terms.is_seed_chosen and tournament.phase is not :finished
 
   spec redrawn = Tournament { ..tournament, terms: Terms { ..tournament.terms, seed } }
-  claim identical(view(id, tournament, towns), view(id, redrawn, towns))
+  claim identical(view(id, tournament, towns, viewer), view(id, redrawn, towns, viewer))
 }
 
-fn show(_: SignedIn<Text>, request: Request, id: Str) -> TournamentView {
+fn show(caller: SignedIn<Text>, request: Request, id: Str) -> TournamentView {
   database.read(
     request,
-    state => view(id, error.found(state.tournaments.get(id)), state.towns_in(id)),
+    state => view(id, error.found(state.tournaments.get(id)), state.towns_in(id), caller.id),
   )
 }
 
@@ -91,11 +107,15 @@ type PageSize = Int where 1 <= it <= 100
 data Wanted is http.Query { from: Text = "", limit: PageSize = 20 }
 data TournamentPage is Json { tournaments: List<TournamentView>, next: Text? }
 
-fn list(_: SignedIn<Text>, request: Request, wanted: Wanted) -> TournamentPage {
+fn list(caller: SignedIn<Text>, request: Request, wanted: Wanted) -> TournamentPage {
   database.read(request, state => {
     page = state.tournaments.all()
       .reversed()
-      .page(wanted.from, wanted.limit, (id, tournament) => view(id, tournament, state.towns_in(id)))
+      .page(
+        wanted.from,
+        wanted.limit,
+        (id, tournament) => view(id, tournament, state.towns_in(id), caller.id),
+      )
 
     TournamentPage { tournaments: page.items, next: page.next }
   })
@@ -123,7 +143,7 @@ fn create(caller: SignedIn<Text>, request: Request, new: NewTournament) -> Respo
     id = tx.new_id()
     tournament = Tournament { terms }
     state.tournaments.insert(id, tournament)
-    Created(view(id, tournament, state.towns_in(id))).respond()
+    Created(view(id, tournament, state.towns_in(id), tx.user_id)).respond()
   })
 }
 
@@ -136,6 +156,6 @@ fn start(caller: SignedIn<Text>, request: Request, id: Str) -> Response {
 
     tournament.phase = tournament.phase_after(tx.now)
     state.tournaments.put(id, tournament)
-    http.json_of(200, view(id, tournament, state.towns_in(id)))
+    http.json_of(200, view(id, tournament, state.towns_in(id), tx.user_id))
   })
 }
