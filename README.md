@@ -34,6 +34,7 @@ api /towns/$town/residents/Ada    # what happened to Ada, and which rules marked
 | `GET /tournaments`, `/tournaments/:id` | Progress and scoreboards, newest first. A town's `yours` says whether you govern it |
 | `POST /tournaments/:id/towns` | Founds your town, with `name` and `rules`. Up to 12 players may, before the start |
 | `POST /tournaments/:id/start` | For the host. The first night falls `night_seconds` later |
+| `GET /towns` | Your own towns, latest founded first, each with its tournament, rank and score |
 | `GET /towns/:id` | A town's policies so far |
 | `PUT /towns/:id/rules` | For its governor. Takes `rules`, which apply from the next night |
 | `POST /towns/:id/visitors` | For a rival. Sends a visitor for the next night |
@@ -44,7 +45,8 @@ api /towns/$town/residents/Ada    # what happened to Ada, and which rules marked
 A town's or a tournament's name has 1 to 60 characters, isn't blank, and can't hold U+0000 to U+001F
 or U+007F to U+009F. One that was stored before those were refused is shown as it is.
 
-Tournaments and a resident's history come in pages. Set `?limit=`, and pass a reply's `next` as `?from=`.
+Tournaments, your towns and a resident's history come in pages. Set `?limit=`, and pass a reply's `next`
+as `?from=`.
 
 ### Seeds
 All of a tournament's luck follows from its seed. You may choose one, as a whole number from 0 to

@@ -540,6 +540,131 @@ test "a drawn seed is shown at the end as 32 hex digits, which replay every nigh
   })
 }
 
+// An entry of GET /towns, written apart from the type that the reply is built from.
+data Listed is Json {
+  id: Text,
+  name: Text,
+  tournament: Text,
+  tournament_name: Text,
+  phase: Text,
+  nights_played: Int,
+  rank: Int,
+  score: Int,
+}
+
+data TownList is Json { towns: List<Listed>, next: Text? }
+
+fn own_towns(player: TestClient, query: Str = "") -> TownList {
+  reply = player.get("/towns{query}")
+  expect reply.status() == 200
+  json.decode_strict<TownList>(reply.body)
+}
+
+test "a returning player finds their towns, the latest first, a page at a time" {
+  with_server(() => {
+    (ann, bob, cy) = (sign_up("ann"), sign_up("bob"), sign_up("cy"))
+    elms = ["7", "null", `"0123456789abcdef0123456789abcdef"`].map(seed => {
+      cup = "/tournaments/{host_with_seed(ann, seed).text_at("id")}"
+      elm = found_two_elms(ann, bob, cup)[0]
+      begin(ann, cup)
+      elm
+    })
+
+    _ = host(ann, 5)
+    kill()
+    start([])
+
+    TownList { towns, next } = own_towns(ann)
+    expect towns.map(town => "/towns/{town.id}") == elms.reversed() and next is none
+    expect towns[2] is Listed { phase: "finished", nights_played: 5, rank: 2, score: 793, .. }
+
+    first = own_towns(ann, "?limit=2")
+    expect first.towns == towns[..2]
+    from = "?from={first.next else panic("there's no second page")}"
+    expect own_towns(ann, from) == TownList { towns: [towns[2]], next: none }
+
+    // Someone else's cursor leads to nothing of theirs.
+    expect own_towns(bob, from) == own_towns(bob)
+    expect cy.get("/towns").body == `{"towns":[]}` and own_towns(cy, from).towns.is_empty()
+    expect anonymous().get("/towns").status() == 401
+  })
+}
+
+test "towns come 20 to a page, or from 1 to 100, as tournaments do" {
+  with_server(() => {
+    ann = sign_up("ann")
+    for _ in 0..21 { _ = found(ann, host(ann, 1), "[]") }
+    for list in ["towns", "tournaments"] {
+      sizes = ["", "?limit=1", "?limit=100", "?from=nonsense"].map(
+        query => ann.get("/{list}{query}").int_at("{list}.size")
+      )
+      expect sizes == [20, 1, 21, 20]
+      expect [0, 101].all(limit => ann.get("/{list}?limit={limit}").status() == 400)
+    }
+  })
+}
+
+// What a tournament's page says of one of its towns.
+fn as_on_page(reader: TestClient, cup: Str, id: Str) -> Listed {
+  page = reader.get(cup)
+  at = List
+      .filled_by(page.int_at("towns.size"), i => "towns.{i}")
+      .first_where(place => page.text_at("{place}.id") == id)
+    else panic("the town isn't there")
+  Listed {
+    id,
+    name: page.text_at("{at}.name"),
+    tournament: page.text_at("id"),
+    tournament_name: page.text_at("name"),
+    phase: page.text_at("phase"),
+    nights_played: page.int_at("nights_played"),
+    rank: page.int_at("{at}.rank"),
+    score: page.int_at("{at}.score"),
+  }
+}
+
+type OfThree = Int where 0 <= it < 3
+data Founding { player: OfThree, cup: OfThree, is_harsh: Bool }
+
+test "whoever founds what, each player's pages have all of their towns and no others" (
+  foundings: [Founding; 8],
+  extra: OfThree,
+) {
+  set_time_limit(5m)
+  with_server(() => {
+    players = List.filled_by(3, i => sign_up("player{i}"))
+    cups = List.filled_by(3, i => {
+      terms = json.object().put("name", "Cup {i}").put("nights", i + 1).put("night_seconds", 2)
+      "/tournaments/{players[0].post("/tournaments", terms.finish()).text_at("id")}"
+    })
+
+    var founded = List<(Founding, Text)>()
+    for i, one in foundings {
+      body = "\{\"name\":\"Town {i}\",\"rules\":{if one.is_harsh { harsh } else { fair }}}"
+      reply = players[one.player].post("{cups[one.cup]}/towns", body)
+      is_first = not founded.any(((it, _)) => it.player == one.player and it.cup == one.cup)
+      expect reply.status() == if is_first { 201 } else { 409 }
+      if is_first { founded.push((one, reply.text_at("id"))) }
+    }
+
+    // The first then finishes, the second has had a night, and the third is still open.
+    for cup in cups[..2] { _ = players[0].post("{cup}/start", "") }
+    wait(2100ms)
+
+    for i, player in players {
+      var page = own_towns(player, "?limit={1 + extra}"), listed = page.towns
+      while page.next is some(from) {
+        page = own_towns(player, "?limit={1 + extra}&from={from}")
+        listed += page.towns
+      }
+
+      expect listed == founded.reversed()
+        .filter(((one, _)) => one.player == i)
+        .map(((one, id)) => as_on_page(player, cups[one.cup], id))
+    }
+  })
+}
+
 // A seed that's padded, or stretched from a shorter one, would be as easy to find as that one.
 test "all 128 bits of a drawn seed come from the system, afresh for each tournament" (
   draws: [[u8; 16]; 2],
@@ -826,7 +951,7 @@ test "a stranger can't start a tournament, rewrite rules or send visitors" {
     :shared("GET /tournaments"),
     :shared("GET /tournaments/:id"),
     :shared("POST /tournaments/:id/towns"),
-    :shared("GET /towns/*"),
+    :shared("GET /towns/:id/*"),
   ])
 }
 
@@ -925,8 +1050,8 @@ const judge = `{"moves":["judge"],"reports":"nobody"}`
 // The status and body of each page, and of each write that's refused, for each outsider.
 fn Cast.seen_by_outsiders(self) -> List<Text> {
   town_pages = ["", "/nights", "/nights/1", "/nights/2", "/nights/3", "/residents/Ada"]
-  paths =
-    ["/tournaments", @cup] + [@elm, @oak].flat_map(town => town_pages.map(page => town + page))
+  paths = ["/tournaments", "/towns", @cup]
+    + [@elm, @oak].flat_map(town => town_pages.map(page => town + page))
   @outsiders.flat_map(reader => {
     refusals = [
       rewrite(reader, @elm, fair),

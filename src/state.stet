@@ -87,11 +87,16 @@ pub TournamentIndexes is store.Indexes<Text, Tournament> {
 
 pub data Town { tournament: Text, governor: Text, name: Name, tally: Tally = Tally {} }
 
-pub data TownIndexes { tournament: store.Index<Text>, entry: store.Index<(Text, Text)> }
+pub data TownIndexes {
+  tournament: store.Index<Text>,
+  governor: store.Index<Text>,
+  entry: store.Index<(Text, Text)>,
+}
 
 pub TownIndexes is store.Indexes<Text, Town> {
   fn add_keys(edit self, _id: Text, town: Town) {
     @tournament.add(town.tournament)
+    @governor.add(town.governor)
     @entry.add_unique((town.tournament, town.governor))
   }
 }

@@ -1,16 +1,17 @@
-// The routes that create, start and show tournaments.
+// The routes that create, start and show tournaments, and list a player's places in them.
 import error
 import json { Json }
 import server/http { Created, Reply, Request, Response, SignedIn }
 import server/verbs { Verbs }
 import ./seeds { Seed }
-import ./state { database, NewName, NightCount, NightSeconds, Terms, Tournament, Town }
+import ./state { database, NewName, NightCount, NightSeconds, State, Terms, Tournament, Town }
 
 pub fn add_routes(edit router: http.Router<Text>) {
   router.write("POST /tournaments", create)
   router.read("GET /tournaments", list)
   router.read("GET /tournaments/:id", show)
   router.write("POST /tournaments/:id/start", start)
+  router.read("GET /towns", list_own_towns)
 }
 
 data Placing is Json {
@@ -118,6 +119,48 @@ fn list(caller: SignedIn<Text>, request: Request, wanted: Wanted) -> TournamentP
       )
 
     TournamentPage { tournaments: page.items, next: page.next }
+  })
+}
+
+data OwnTown is Json {
+  id: Text,
+  name: Text,
+  tournament: Text,
+  tournament_name: Text,
+  phase: Text,
+  nights_played: Int,
+  rank: Int,
+  score: Int,
+}
+
+// It's taken from the tournament's page, so that the two agree.
+fn own_town(state: State, id: Str, town: Town) -> OwnTown {
+  entered = state.towns_in(town.tournament)
+  cup = view(town.tournament, state.tournament_of(town), entered, town.governor)
+  placing = cup.towns.first_where(one => one.id == id) else panic("a town is on its scoreboard")
+  OwnTown {
+    id,
+    name: placing.name,
+    tournament: cup.id,
+    tournament_name: cup.name,
+    phase: cup.phase,
+    nights_played: cup.nights_played,
+    rank: placing.rank,
+    score: placing.score,
+  }
+}
+
+data OwnTownPage is Json { towns: List<OwnTown>, next: Text? }
+
+// Ids are in the order of founding, so the latest comes first.
+fn list_own_towns(caller: SignedIn<Text>, request: Request, wanted: Wanted) -> OwnTownPage {
+  database.read(request, state => {
+    page = state.towns
+      .all_with_key(it => it.governor, caller.id)
+      .reversed()
+      .page(wanted.from, wanted.limit, (id, town) => own_town(state, id, town))
+
+    OwnTownPage { towns: page.items, next: page.next }
   })
 }
 

@@ -21,6 +21,7 @@ const sample_town = """
 
 data Placing is Json { id: Text, name: Text, score: Int }
 data Cup is Json { id: Text, name: Text, seed: Int?, towns: List<Placing> }
+data OwnTowns is Json { towns: List<Placing> }
 data Cups is Json { tournaments: List<Cup> }
 
 fn played_out(api: web.Client, id: Str) -> Cup {
@@ -62,6 +63,10 @@ fn main() {
       or seed != 551_785_454_350_323
       or drawn.scores() != [("Elm", 863), ("Elm", 621)] {
     panic("the tournament with a drawn seed didn't go on as it would have")
+  }
+
+  if ann.get_json<OwnTowns>("/towns").towns != [drawn.towns[1], chosen.towns[1]] {
+    panic("Ann isn't shown the towns that she founded before")
   }
 
   if replay(ann, bob, seed).histories(ann) != drawn.histories(ann) {
