@@ -55,6 +55,7 @@ the server draws 128 secret bits, and shows them at the end as such a text.
 
 Tournaments that were stored when drawn seeds were numbers keep theirs. **Those can still be searched
 for** from a played night, in about 11 days on one core, and whoever finds one can foresee the rest.
+A build from that time can't open data that this one has written, so back up data/ before you upgrade.
 
 ### Rules
 A standing is the sum of someone's unexpired marks, and below 0 is a bad name. A town has up to 20
@@ -117,6 +118,10 @@ has three beds.
   rules, and only for nights to come. These are also checked on every save.
 - A town's page shows others no policy that's still to come. Until the end, a drawn seed makes no
   difference to how a tournament is shown. Both proofs stop at the function that builds that reply.
+- No route or job can save a new tournament whose secret seed is a number, or a new name for a town or
+  a tournament that holds a control character. These are also checked on every save.
+- A scoreboard has every town that it's given, and marks one as `yours` just if the player that it's
+  built for governs it. That each route builds it for its caller is only tested.
 
 The proofs cover calls that return, so they don't rule out a panic.
 
@@ -128,7 +133,14 @@ nights, only rivals send visitors, and players stay within their limits.
 - That no other reply gives away coming rules, a coming visitor's script or a drawn seed. Before the
   first night, outsiders try every route in two worlds that differ in the secret. Between nights, a
   fixed list of pages and refusals is compared, and searched for the seed's digits. Nothing checks
-  timing. A drawn seed can be worked out from a played night, with the computing that NOTES.md gives.
+  timing.
+- That all 128 bits of a drawn seed are the system's random ones, and that each changes the meetings.
+  A text seed reaches a night only through an HMAC-SHA-256 of the night's number, which is tested
+  against Python's. That played nights are no help in finding the seed, or a later night, rests on the
+  strength of that hash, which nothing here checks.
+- That a seed gives the nights that it always has, and that tournaments from before there were text
+  seeds go on as they would have. test/upgrade.stet starts the server on such data.
+- That `GET /towns` gives all of your towns and no others, as their tournaments' pages show them.
 - How a schedule is drawn, who a town starts with, and that booked visitors get the beds that are shown.
 - How the counts become scores, rates and ranks, that the replies match the records, and who may call
   each route.
