@@ -19,6 +19,11 @@ None.
    have.
 9. No new town or tournament has a control character in its name. Stored names stay as they are.
 10. I'm told which towns are mine: all of them, and no others.
+11. A trial's run comes out exactly as a real town would, with the same luck, rules and visitors,
+    whatever else is in the trial.
+12. A trial changes nothing in any town or tournament.
+13. A trial gives away no drawn seed, and nothing about a town's nights, rules or visitors that are
+    still to come.
 
 ## Other rules
 - Players are trusted colleagues, so sign-up is open, and limits are for each account alone.
@@ -50,3 +55,8 @@ None.
 - Meetings with visitors change standings and earnings, but aren't counted in any rate or score.
 - Towns with the same score share a rank.
 - A player may host 200 tournaments in all, and run 5 at once. Nothing can be deleted, even an account.
+- A trial counts toward none of those limits. The largest answers within 10 seconds, and neither real
+  nights nor other requests wait for it.
+- A trial that would get 400, 404 or 409 gets that, and not 429, while the player has another running.
+- In a trial, a field that's `null` counts as left out. An empty `visitors` beside `town` is refused.
+- A trial's policies may share a name. Any `from_night` that's too high gets 409, even one over 100.
