@@ -6,5 +6,6 @@ limits src/main.stet
   may read $BACKUP_SENT
   // `including` lets an operator link a subfolder to another disk, which they name in MORE_DATA.
   may edit ($DATA or data) including $MORE_DATA
-  // A night is played in one place, whose claims say what each town is given.
-  only src/nightfall may use src/night.play, src/schedule.draw
+  // A real night is played in one place and a trial's in another. Their claims say what each town
+  // is given.
+  only src/nightfall, src/runs may use src/night.play, src/schedule.draw

@@ -17,12 +17,12 @@ pub fn add_routes(edit router: http.Router<Text>) {
   router.read("GET /towns/:id/residents/:name", show_resident)
 }
 
-data Shunned is Json { name: Text, times: Int }
+pub data Shunned is Json { name: Text, times: Int }
 
 // How many residents followed a strategy, and what they earned between them.
-data Following is Json { strategy: Text, residents: Int, earned: Int }
+pub data Following is Json { strategy: Text, residents: Int, earned: Int }
 
-data Overview is Json {
+pub data Overview is Json {
   night: Int,
   score: Int,
   cooperation_rate: F64?,
@@ -30,7 +30,7 @@ data Overview is Json {
   strategies: List<Following>,
 }
 
-fn overview(night: Int, summary: Summary) -> Overview {
+pub fn overview(night: Int, summary: Summary) -> Overview {
   var wrongly_shunned = List<Shunned>()
   for seat, fortune in summary.fortunes {
     times = fortune.times_wrongly_shunned

@@ -15,14 +15,16 @@ import ./nightfall
 import ./state { database }
 import ./tournaments
 import ./towns
+import ./trials
 import ./visitors
 
-fn add_routes(edit router: http.Router<Text>) {
+fn add_routes(edit router: http.Router<Text>, holds_trials: Bool) {
   accounts.add_routes(edit router)
   tournaments.add_routes(edit router)
   towns.add_routes(edit router)
   visitors.add_routes(edit router)
   history.add_routes(edit router)
+  if holds_trials { trials.add_routes(edit router) }
   nightfall.run_in_background(edit router)
   router.health("/healthz", () => true)
 }
@@ -32,7 +34,10 @@ fn sign_in(request: http.SignInRequest) -> auth.SignIn<Text> {
 }
 
 // HOSTS lists the names that the server answers to, and DATA is the folder for its data.
-fn main() {
+fn main() { serve(holds_trials: true) }
+
+// Only some tests leave out trials, and main.tests says why.
+fn serve(holds_trials: Bool) {
   system.private_file_modes()  // so that this machine's other users can't read what it saves
   host = settings.host("HOST") else "127.0.0.1"
   port = settings.port("PORT") else 8080
@@ -52,7 +57,7 @@ fn main() {
         http_config,
         sign_in,
         http.coded_errors,
-        add_routes,
+        router => add_routes(edit router, holds_trials),
         store: database.upkeep(),
       )
     })

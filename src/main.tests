@@ -928,6 +928,139 @@ test "a resident's history has just their own events, and the times that they as
   })
 }
 
+// A trial's reply, written apart from the types that it's built from.
+data Totals is Json { score: Int, cooperation_rate: F64, wrongful_shunnings: Int }
+
+data TriedRun is Json {
+  score: Int,
+  cooperation_rate: F64,
+  wrongful_shunnings: Int,
+  rank: Int,
+  nights: List<Figures>,
+}
+
+data Tried is Json {
+  name: Text,
+  runs: List<TriedRun>,
+  mean_score: F64,
+  lowest_score: Int,
+  highest_score: Int,
+  wins: Int,
+}
+
+data TrialPage is Json { nights: Int, policies: List<Tried>, actual: Totals? }
+
+fn Tried.scores(self) -> List<Int> { @runs.map(run => run.score) }
+fn Tried.ranks(self) -> List<Int> { @runs.map(run => run.rank) }
+
+const harshest = `[{"when":"refused","points":-10,"lasts":14}]`
+const pest = `{"moves":["refuse"],"reports":"everyone"}`
+
+// Each policy is given by its rules, and named for its place. `rest` has the other fields.
+fn ask_trial(player: TestClient, policies: [Str], rest: Str) -> Reply {
+  listed = List.filled_by(policies.size, i => "\{\"name\":\"Plan {i}\",\"rules\":{policies[i]}}")
+  fields = ["\"policies\":[{listed.join(",")}]", "{rest}"].filter(field => not field.is_empty())
+  player.post("/trials", "\{{fields.join(",")}}")
+}
+
+fn trial(player: TestClient, policies: [Str], rest: Str) -> TrialPage {
+  reply = ask_trial(player, policies, rest)
+  expect reply.status() == 200
+  json.decode_strict<TrialPage>(reply.body)
+}
+
+fn first_seeds(count: Size) -> Text { "\"seeds\":{json.encode(List.filled_by(count, i => i + 1))}" }
+
+test "a trial compares policies over several seeds, and leaves nothing behind" {
+  with_server(() => {
+    ann = sign_up("ann")
+    _ = found(ann, host(ann, 3), fair)
+    before = ["/tournaments", "/towns"].map(path => ann.get(path).body)
+
+    reply = ask_trial(ann, [fair, "[]", harshest], `"seeds":[1,2,3,4]`)
+    expect reply.int_at("nights") == 30 and not reply.contains("actual")
+    tried = json.decode_strict<TrialPage>(reply.body).policies
+    expect tried.map(it => it.name) == ["Plan 0", "Plan 1", "Plan 2"]
+    expect tried.map(it => it.scores())
+      == [[5613, 5009, 6300, 5956], [2684, 3443, 3282, 4538], [-208, 1492, 2629, 338]]
+    expect tried.map(it => (it.mean_score, it.lowest_score, it.highest_score, it.wins))
+      == [(5719.5, 5009, 6300, 4), (3486.75, 2684, 4538, 0), (1062.75, -208, 2629, 0)]
+    expect tried[2].ranks() == [3, 3, 3, 3]
+    expect tried.all(it => it.runs.all(run => run.nights.map(night => night.night) == [30]))
+    for at, freeloaders in [0, 20] {
+      expect tried[at].runs[0].nights[0].strategies.any(
+        it => it.strategy == "freeloader" and it.residents == freeloaders
+      )
+    }
+
+    expect ["/tournaments", "/towns"].map(path => ann.get(path).body) == before
+  })
+}
+
+test "policies that tie in a trial share a rank and a win, on seeds of either form" {
+  with_server(() => {
+    rest = `"nights":5,"seeds":[7,999999999999999,"0123456789abcdef0123456789abcdef"]`
+    tried = trial(sign_up("ann"), [fair, "[]", "[]"], rest).policies
+    expect tried.map(it => it.scores()) == [[793, 893, 859], [969, 916, 967], [969, 916, 967]]
+    expect tried.map(it => it.ranks()) == [[3, 3, 3], [1, 1, 1], [1, 1, 1]]
+    expect tried.map(it => it.wins) == [0, 3, 3] and tried[0].mean_score == 2545.0 / 3.0
+  })
+}
+
+test "a trial's visitors come every night, and a trial on one seed lists every night" {
+  with_server(() => {
+    visitors = "\"visitors\":[{pest},{`{"moves":["help","judge"],"reports":"refusers"}`}]"
+    tried = trial(sign_up("ann"), [fair, "[]"], "\"nights\":5,\"seeds\":[7],{visitors}").policies
+    run = tried[0].runs[0]
+    expect (run.score, run.cooperation_rate, run.wrongful_shunnings) == (852, 0.723, 16)
+    expect run.nights.map(it => (it.night, it.score))
+      == [(1, 149), (2, 147), (3, 160), (4, 184), (5, 212)]
+    expect tried[1].scores() == [949]
+  })
+}
+
+// Returns the field that a 400 names.
+fn bad_field(reply: Reply) -> Text {
+  expect reply.status() == 400
+  reply.text_at("field")
+}
+
+test "a trial needs a signed-in player and values in range" {
+  with_server(() => {
+    ann = sign_up("ann")
+    expect ask_trial(anonymous(), [fair], `"seeds":[7]`).status() == 401
+    expect bad_field(ask_trial(ann, [], `"seeds":[7]`)) == "policies"
+    expect bad_field(ask_trial(ann, List.filled(13, "[]"[..]), `"seeds":[7]`)) == "policies"
+    expect bad_field(ann.post("/trials", `{"policies":[{"name":"a\tb","rules":[]}],"seeds":[7]}`))
+      == "policies[0].name"
+    expect bad_field(ask_trial(ann, [`[{"when":"helped","points":11}]`], `"seeds":[7]`))
+      == "policies[0].rules[0].points"
+
+    for rest in [`"seeds":[]`, first_seeds(21), `"seeds":[7,7]`, `"seeds":[7,8,7]`] {
+      expect bad_field(ask_trial(ann, [fair], rest)) == "seeds"
+    }
+
+    expect bad_field(ask_trial(ann, [fair], `"seeds":[7,-1]`)) == "seeds[1]"
+    expect bad_field(ask_trial(ann, [fair], `"seeds":[7],"nights":0`)) == "nights"
+    expect bad_field(ask_trial(ann, [fair], `"seeds":[7],"nights":101`)) == "nights"
+    expect bad_field(
+      ask_trial(ann, [fair], "\"seeds\":[7],\"visitors\":[{pest},{pest},{pest},{pest}]")
+    ) == "visitors"
+
+    too_much = ask_trial(ann, List.filled(11, "[]"[..]), first_seeds(20))
+    expect too_much.status() == 400 and too_much.contains("6,000 at most")
+
+    // A text and a number are different seeds.
+    expect ask_trial(ann, [fair], `"seeds":[7,"00000000000000000000000000000007"]`).status() == 200
+    expect trial(ann, List.filled(12, "[]"[..]), "\"nights\":1,{first_seeds(20)}").nights == 1
+    expect trial(
+      ann,
+      [fair],
+      "\"nights\":100,\"seeds\":[7],\"visitors\":[{pest},{pest},{pest}]",
+    ).nights == 100
+  })
+}
+
 // A player and their rival, with one tournament that has had a night and two that are still open.
 fn set_up_customer(name: Str) -> Customer {
   (player, rival) = (sign_up(name), sign_up("{name}rival"))
@@ -941,6 +1074,8 @@ fn set_up_customer(name: Str) -> Customer {
   expect player.get("{home}/residents/Ada").status() == 200
   _ = found(player, host(player, 1), fair)
   expect host_with_seed(player, `"0123456789abcdef0123456789abcdef"`).status() == 201
+  luck = `"nights":1,"seeds":[7,"0123456789abcdef0123456789abcdef"]`
+  expect trial(player, [fair], "{luck},\"visitors\":[{pest}]").nights == 1
   Customer { people: [player, rival] }
 }
 
@@ -952,6 +1087,7 @@ test "a stranger can't start a tournament, rewrite rules or send visitors" {
     :shared("GET /tournaments/:id"),
     :shared("POST /tournaments/:id/towns"),
     :shared("GET /towns/:id/*"),
+    :shared("POST /trials"),
   ])
 }
 
@@ -978,12 +1114,20 @@ fn assemble(cup_of: fn(TestClient) -> Text) -> Cast {
   Cast { ann, bo, outsiders: [bo, sign_up("cy"), anonymous()], cup, elm, oak }
 }
 
+fn serve_without_trials() -> u8 {
+  serve(holds_trials: false) catch _ { return 1 }
+  0
+}
+
+fn without_trials(scene: fn()) { scenarios.run(serve_without_trials, scene) }
+
 // In the next three tests, outsiders try every route in two worlds that differ in a secret. They
 // stop short of the first night, since `two_worlds` would try each word of a history in each input.
+// They leave out trials for the same reason: a trial's reply is a history.
 test "no route tells others of rules that aren't in force yet" {
   set_time_limit(5m)
   is_started = each(false, true)
-  two_worlds.run(with_server, worlds => {
+  two_worlds.run(without_trials, worlds => {
     cast = assemble(player => host(player, 2))
     if is_started { begin(cast.bo, cast.cup) }
     _ = worlds.secretly_either(
@@ -1005,7 +1149,7 @@ fn Cast.with_tell(self, reply: Reply) -> Reply {
 
 test "no route tells others the script of a visitor who's still to come" {
   set_time_limit(5m)
-  two_worlds.run(with_server, worlds => {
+  two_worlds.run(without_trials, worlds => {
     cast = assemble(player => host(player, 2))
     begin(cast.bo, cast.cup)
     _ = worlds.secretly_either(
@@ -1030,7 +1174,7 @@ fn host_drawing(player: TestClient, seed: Str) -> Reply {
 test "no route tells anything of a drawn seed" {
   set_time_limit(5m)
   is_started = each(false, true)
-  two_worlds.run(with_server, worlds => {
+  two_worlds.run(without_trials, worlds => {
     cast = assemble(player => host(player, 2))
     made = worlds.secretly_either(
       cast.ann,
