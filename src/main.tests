@@ -1061,6 +1061,114 @@ test "a trial needs a signed-in player and values in range" {
   })
 }
 
+// The fields that ask for a trial on a town's past.
+fn past_of(town: Str, from_night: Int? = none) -> Text {
+  field = "\"town\":\"{town.trim_prefix("/towns/")}\""
+  if from_night is some(night) { "{field},\"from_night\":{night}" } else { field }
+}
+
+fn nights_of(reader: TestClient, town: Str) -> List<Figures> {
+  json.decode_strict<List<Figures>>(reader.get("{town}/nights").json_at("nights"))
+}
+
+fn TriedRun.totals(self) -> Totals {
+  Totals {
+    score: @score,
+    cooperation_rate: @cooperation_rate,
+    wrongful_shunnings: @wrongful_shunnings,
+  }
+}
+
+test "anyone can try policies on a town's past, from any night that it has played" {
+  with_server(() => {
+    (ann, bob, cy) = (sign_up("ann"), sign_up("bob"), sign_up("cy"))
+    cup = host(ann, 5)
+    elm = found_two_elms(ann, bob, cup)[0]
+    begin(ann, cup)
+    wait(1h)
+    expect bob.post("{elm}/visitors", pest).int_at("night") == 2
+    wait(2h)
+    expect rewrite(ann, elm, "[]").int_at("from_night") == 4
+    wait(2h)
+
+    whole = trial(cy, [fair, "[]"], past_of(elm))
+    expect whole.nights == 5 and whole.policies.map(it => it.scores()) == [[798], [969]]
+    expect whole.actual == Totals { score: 822, cooperation_rate: 0.699, wrongful_shunnings: 17 }
+
+    from_third = trial(cy, ["[]", fair, harshest], past_of(elm, 3))
+    expect from_third.policies.map(it => it.scores()) == [[857], [798], [536]]
+    expect from_third.policies[0].runs[0].nights.map(it => it.score) == [148, 147, 156, 209, 197]
+    expect from_third.nights == 5 and from_third.actual == whole.actual
+
+    for from_night in [4, 5] {
+      run = trial(cy, ["[]"], past_of(elm, from_night)).policies[0].runs[0]
+      expect run.score == 822 and run.nights == nights_of(cy, elm)
+    }
+
+    for from_night in [6, 101, Int.max_value()] {
+      refusal = ask_trial(cy, ["[]"], past_of(elm, from_night))
+      expect refusal.status() == 409 and refusal.text_at("error") == "not_played"
+    }
+  })
+}
+
+test "a trial on a running town with a secret seed shows nothing that's still to come" {
+  with_server(() => {
+    (ann, bob) = (sign_up("ann"), sign_up("bob"))
+    Random.bytes.answer_next(codec.from_hex(drawn_seed) else panic("a drawn seed is in hex"))
+    made = ann.post("/tournaments", `{"name":"Cup","nights":5,"night_seconds":3600}`)
+    cup = "/tournaments/{made.text_at("id")}"
+    elm = found_two_elms(ann, bob, cup)[0]
+    unplayed = ask_trial(bob, [fair], past_of(elm))
+    expect unplayed.status() == 409 and unplayed.text_at("error") == "not_played"
+    begin(ann, cup)
+    expect ask_trial(bob, [fair], past_of(elm)).body == unplayed.body
+    wait(2h)
+
+    before = ask_trial(bob, [fair], past_of(elm))
+    page = json.decode_strict<TrialPage>(before.body)
+    expect page.nights == 2 and page.actual == page.policies[0].runs[0].totals()
+    expect not before.contains(drawn_seed)
+
+    expect rewrite(ann, elm, harsh).int_at("from_night") == 3
+    expect bob.post("{elm}/visitors", pest).int_at("night") == 3
+    wait(58m)
+    for player in [bob, ann] {
+      expect ask_trial(player, [fair], past_of(elm)).body == before.body
+      expect ask_trial(player, [fair], past_of(elm, 3)).body == unplayed.body
+    }
+
+    wait(2m)
+    expect trial(bob, [fair], past_of(elm, 3)).nights == 3
+    wait(2h)
+    expect bob.get(cup).text_at("seed") == drawn_seed
+  })
+}
+
+test "a trial is on either seeds or a town, and takes only the fields that go with that" {
+  with_server(() => {
+    ann = sign_up("ann")
+    cup = host(ann, 1)
+    elm = found(ann, cup, fair)
+    begin(ann, cup)
+    wait(1h)
+    for rest in ["", "\"seeds\":[7],{past_of(elm)}", `"seeds":null,"town":null`] {
+      refusal = ask_trial(ann, [fair], rest)
+      expect refusal.status() == 400 and refusal.contains("exactly one of seeds and town")
+    }
+
+    expect bad_field(ask_trial(ann, [fair], `"seeds":[7],"from_night":1`)) == "from_night"
+    expect bad_field(ask_trial(ann, [fair], past_of(elm, 0))) == "from_night"
+    for (field, value) in [("nights", "30"), ("visitors", "[{pest}]"), ("visitors", "[]")] {
+      expect bad_field(ask_trial(ann, [fair], "{past_of(elm)},\"{field}\":{value}")) == field
+    }
+
+    expect ask_trial(ann, [fair], past_of("nowhere")).status() == 404
+    expect ask_trial(anonymous(), [fair], past_of(elm)).status() == 401
+    expect trial(ann, [fair], "{past_of(elm)},\"seeds\":null,\"nights\":null").nights == 1
+  })
+}
+
 // A player and their rival, with one tournament that has had a night and two that are still open.
 fn set_up_customer(name: Str) -> Customer {
   (player, rival) = (sign_up(name), sign_up("{name}rival"))
@@ -1076,6 +1184,7 @@ fn set_up_customer(name: Str) -> Customer {
   expect host_with_seed(player, `"0123456789abcdef0123456789abcdef"`).status() == 201
   luck = `"nights":1,"seeds":[7,"0123456789abcdef0123456789abcdef"]`
   expect trial(player, [fair], "{luck},\"visitors\":[{pest}]").nights == 1
+  expect trial(player, [fair], past_of(away, 1)).nights == 1
   Customer { people: [player, rival] }
 }
 
@@ -1191,7 +1300,7 @@ test "no route tells anything of a drawn seed" {
 
 const judge = `{"moves":["judge"],"reports":"nobody"}`
 
-// The status and body of each page, and of each write that's refused, for each outsider.
+// The status and body of each page, each trial and each write that's refused, for each outsider.
 fn Cast.seen_by_outsiders(self) -> List<Text> {
   town_pages = ["", "/nights", "/nights/1", "/nights/2", "/nights/3", "/residents/Ada"]
   paths = ["/tournaments", "/towns", @cup]
@@ -1205,7 +1314,13 @@ fn Cast.seen_by_outsiders(self) -> List<Text> {
     ]
 
     expect refusals.all(reply => 400 < reply.status() < 500)
-    (paths.map(path => reader.get(path)) + refusals).map(reply => "{reply.status()} {reply.body}")
+    tried = [@elm, @oak].flat_map(
+      town => [1, 2, 3].map(night => ask_trial(reader, [harsh], past_of(town, night)))
+    )
+
+    (paths.map(path => reader.get(path)) + refusals + tried).map(
+      reply => "{reply.status()} {reply.body}"
+    )
   })
 }
 

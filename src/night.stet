@@ -40,6 +40,13 @@ pub fn Population.new() -> Population {
 // The visitor in each bed.
 pub type Guests = [Script?; beds]
 
+// Visitors take the beds in order, from the first.
+pub fn in_beds(scripts: [Script]) -> Guests {
+  var guests: Guests = [none; beds]
+  for bed, script in scripts { guests[bed] = script }
+  guests
+}
+
 pub fn is_present(guests: Guests, seat: Seat) -> Bool {
   is_resident(seat) or guests[seat - residents] is not none
 }

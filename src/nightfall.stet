@@ -2,9 +2,8 @@
 import server/http
 import server/jobs
 import server/saved_state { Tx }
-import ./night { Guests, Population }
+import ./night { Population }
 import ./schedule { Schedule }
-import ./seats { beds }
 import ./state { Chronicle, database, State }
 import ./summary
 
@@ -98,12 +97,8 @@ fn play_in(edit state: State, town_id: Str, plan: Schedule) {
     state.populations.get(town_id) else panic("the last night saved its population")
   }
 
-  policy = state.policies_through(town_id, plan.night).max_by(one => one.from_night)
-    else panic("a town is founded with rules")
-  var guests: Guests = [none; beds]
-  for bed, visit in state.visits_to(town_id, plan.night) { guests[bed] = visit.script }
-
-  outcome = night.play(at_dusk, policy, guests, plan)
+  policy = state.policy_on(town_id, plan.night)
+  outcome = night.play(at_dusk, policy, state.guests_on(town_id, plan.night), plan)
   summed = summary.summarize(at_dusk, outcome)
 
   _ = state.towns.update(town_id, town => { town.tally = town.tally.plus(summed.tally) })

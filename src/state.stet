@@ -2,7 +2,7 @@
 import server/saved_state { Tx }
 import server/store
 import ./ledger { Record }
-import ./night { Population }
+import ./night { Guests, Population }
 import ./policy { Policy, Rules }
 import ./script { Script }
 import ./seats { beds }
@@ -172,9 +172,19 @@ pub fn State.policies_through(self, town_id: Str, night: Int) -> List<Policy> {
     .map(((key, lawbook)) => Policy { from_night: key.1, rules: lawbook.rules })
 }
 
+// The policy that a town has on one night.
+pub fn State.policy_on(self, town_id: Str, night: Int) -> Policy {
+  @policies_through(town_id, night).max_by(one => one.from_night)
+    else panic("a town is founded with rules")
+}
+
 // A town's visitors on one night, in the order of their beds.
 pub fn State.visits_to(self, town_id: Str, night: Int) -> List<Visit> {
   @visits.all().under((town_id, night)).values()
+}
+
+pub fn State.guests_on(self, town_id: Str, number: Int) -> Guests {
+  night.in_beds(@visits_to(town_id, number).map(visit => visit.script))
 }
 
 // Whether a change played this night in this town.

@@ -4,13 +4,14 @@ import json { Json }
 import server/http { Request, SignedIn }
 import server/verbs { Verbs }
 import ./history { Overview }
-import ./night { Guests }
+import ./night
 import ./policy { Rules }
 import ./runs { Run, Setting }
 import ./script { Script }
 import ./seats { beds }
 import ./seeds { Seed }
-import ./state { NewName, NightCount }
+import ./state { database, NewName, NightCount, State }
+import ./summary { Tally }
 
 const max_policies = 12
 const max_seeds = 20
@@ -27,22 +28,61 @@ type Seeds = List<Seed>
   where 1 <= it.size <= max_seeds and Set.of(it).size == it.size,
     "must list 1 to 20 different seeds"
 
+type FirstNight = Int where it >= 1
+
 data NewTrial is Json {
   policies: Candidates,
-  seeds: Seeds,
-  nights: NightCount = 30,
-  visitors: Visitors = [],
+  seeds: Seeds?,
+  nights: NightCount?,
+  visitors: Visitors?,
+  town: Text?,
+  from_night: FirstNight?,
 }
 
-// Returns a setting for each seed.
-fn on_fresh_luck(new: NewTrial) -> List<Setting> {
-  if new.policies.size * new.seeds.size * new.nights > max_nights_in_all {
+// A setting for each of a policy's runs, and on a town's past, what those nights really came to.
+data Plan { settings: List<Setting>, actual: Tally? = none }
+
+fn refuse_if(is_given: Bool, field: Str, reason: error.Sentence) {
+  if is_given { fail error.with_field(error.bad_request(reason), field) }
+}
+
+fn plan_for(request: Request, new: NewTrial) -> Plan {
+  match (new.seeds, new.town) {
+    (some(listed), none) => {
+      refuse_if(new.from_night is not none, "from_night", "can't be given beside seeds")
+      on_fresh_luck(new.policies.size, listed, new.nights else 30, new.visitors else [])
+    }
+    (none, some(id)) => {
+      refuse_if(new.nights is not none, "nights", "can't be given beside town")
+      refuse_if(new.visitors is not none, "visitors", "can't be given beside town")
+      database.read(request, state => on_past(state, id, new.from_night else 1))
+    }
+    else => fail error.bad_request("A trial takes exactly one of seeds and town.")
+  }
+}
+
+fn on_fresh_luck(policies: Size, listed: Seeds, nights: NightCount, visitors: Visitors) -> Plan {
+  if policies * listed.size * nights > max_nights_in_all {
     fail error.bad_request("Policies times seeds times nights may be 6,000 at most.")
   }
 
-  var guests: Guests = [none; beds]
-  for bed, script in new.visitors { guests[bed] = script }
-  new.seeds.map(seed => Setting { seed, guests: List.filled(new.nights, guests) })
+  guests = List.filled(nights, night.in_beds(visitors))
+  Plan { settings: listed.map(seed => Setting { seed, guests }) }
+}
+
+// It reads all that the trial needs at once, so a night that falls meanwhile makes no difference.
+fn on_past(state: State, id: Str, from_night: FirstNight) -> Plan {
+  town = error.found(state.towns.get(id))
+  tournament = state.tournament_of(town)
+  if from_night > tournament.nights_played { fail error.conflict(code: "not_played") }
+
+  setting = Setting {
+    seed: tournament.terms.seed,
+    guests: List.filled_by(tournament.nights_played, at => state.guests_on(id, at + 1)),
+    kept: List.filled_by(from_night - 1, at => state.policy_on(id, at + 1)),
+  }
+
+  Plan { settings: [setting], actual: town.tally }
 }
 
 data RunView is Json {
@@ -100,9 +140,18 @@ fn compare(candidates: [Candidate], settings: [Setting]) -> List<Verdict> {
   )
 }
 
-data Trial is Json { nights: Int, policies: List<Verdict> }
+data Actual is Json { score: Int, cooperation_rate: F64?, wrongful_shunnings: Int }
+data Trial is Json { nights: Int, policies: List<Verdict>, actual: Actual? }
 
 fn hold(_: SignedIn<Text>, request: Request, new: NewTrial) -> Trial {
-  settings = on_fresh_luck(new)
-  Trial { nights: new.nights, policies: request.compute(() => compare(new.policies, settings)) }
+  Plan { settings, actual } = plan_for(request, new)
+  Trial {
+    nights: settings[0].guests.size,
+    policies: request.compute(() => compare(new.policies, settings)),
+    actual: actual.map(tally => Actual {
+      score: tally.score(),
+      cooperation_rate: tally.cooperation_rate(),
+      wrongful_shunnings: tally.wrongful_shunnings,
+    }),
+  }
 }
