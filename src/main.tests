@@ -6,7 +6,9 @@ import server/access_test { Customer }
 import server/request_search
 import server/scenarios { Reply, TestClient, anonymous, as_user, kill, start, wait }
 import server/two_worlds
+import ./policy { Rule }
 import ./schedule
+import ./script { Script }
 import ./seats { name_of }
 import ./stories { Story }
 
@@ -1166,6 +1168,86 @@ test "a trial is on either seeds or a town, and takes only the fields that go wi
     expect ask_trial(ann, [fair], past_of("nowhere")).status() == 404
     expect ask_trial(anonymous(), [fair], past_of(elm)).status() == 401
     expect trial(ann, [fair], "{past_of(elm)},\"seeds\":null,\"nights\":null").nights == 1
+  })
+}
+
+type UpToThree = Int where 0 <= it <= 3
+
+// What's done to a town before one of its nights.
+data Eve { rules: [Rule; 3], rewrites: Bool, scripts: [Script; 3], visitors: UpToThree }
+
+// Plays a tournament of three nights. Ann's town has the first eve's rules and then its rewrites,
+// and Bob's follows it until `from_night`, when it takes the tried rules for good. Both get the
+// same visitors. Returns their paths.
+fn play_twins(ann: TestClient, eves: [Eve], tried: Str, from_night: Int) -> (Text, Text) {
+  (bob, rivals) = (sign_up("bob"), List.filled_by(3, i => sign_up("rival{i}")))
+  cup = host(ann, 3, night_seconds: 10)
+  (elm, twin) = (found(ann, cup, "[]"), found(bob, cup, "[]"))
+  for rival in rivals { _ = found(rival, cup, "[]") }
+  expect ann.post("{cup}/start", "").status() == 200
+  wait(1s)
+  for at, eve in eves {
+    if at == 0 or eve.rewrites {
+      rules = json.encode(eve.rules)
+      expect rewrite(ann, elm, rules).int_at("from_night") == at + 1
+      if at + 1 < from_night { expect rewrite(bob, twin, rules).status() == 200 }
+    }
+
+    if at + 1 == from_night { expect rewrite(bob, twin, tried).status() == 200 }
+    for bed, script in eve.scripts[..eve.visitors] {
+      for town in [elm, twin] {
+        expect rivals[bed].post("{town}/visitors", json.encode(script)).int_at("night") == at + 1
+      }
+    }
+
+    wait(10s)
+  }
+
+  (elm, twin)
+}
+
+fn totals_of(reader: TestClient, town: Str) -> Totals {
+  cup = reader.get("/tournaments/{reader.get(town).text_at("tournament")}")
+  place = List
+      .filled_by(cup.int_at("towns.size"), i => "towns.{i}")
+      .first_where(it => town.ends_with(cup.text_at("{it}.id")))
+    else panic("the town isn't there")
+  json.decode<Totals>(cup.json_at(place))
+}
+
+test "a run on a town's past is what a real town gets that takes those rules from that night" (
+  eves: [Eve; 3],
+  rules: [Rule; 3],
+  kept: OfThree,
+) {
+  set_time_limit(5m)
+  with_server(() => {
+    (ann, tried) = (sign_up("ann"), json.encode(rules))
+    (elm, twin) = play_twins(ann, eves, tried, kept + 1)
+    pages = ["/tournaments", elm, "{elm}/nights", "{elm}/nights/3"]
+    before = pages.map(path => ann.get(path).body)
+
+    page = trial(ann, [harsh, tried, fair], past_of(elm, kept + 1))
+    run = page.policies[1].runs[0]
+    expect run.nights == nights_of(ann, twin) and run.totals() == totals_of(ann, twin)
+    expect page.actual == totals_of(ann, elm)
+    expect pages.map(path => ann.get(path).body) == before
+  })
+}
+
+test "a run on fresh luck is what a real town gets, whatever else is in the trial" (eve: Eve) {
+  set_time_limit(5m)
+  with_server(() => {
+    (ann, tried) = (sign_up("ann"), json.encode(eve.rules))
+    (elm, _) = play_twins(ann, [eve, eve, eve], "[]", 1)
+    (nights, totals) = (nights_of(ann, elm), totals_of(ann, elm))
+    rest = "\"nights\":3,\"visitors\":{json.encode(eve.scripts[..eve.visitors])}"
+
+    alone = trial(ann, [tried], "{rest},\"seeds\":[7]").policies[0].runs[0]
+    expect alone.nights == nights and alone.totals() == totals and alone.rank == 1
+
+    crowded = trial(ann, [harsh, tried, fair], "{rest},\"seeds\":[8,7,6]").policies[1].runs[1]
+    expect crowded.nights == [nights[2]] and crowded.totals() == totals
   })
 }
 
