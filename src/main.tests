@@ -1171,6 +1171,25 @@ test "a trial is on either seeds or a town, and takes only the fields that go wi
   })
 }
 
+// A trial takes no simulated time, so it's test/trials.stet that asks for another while one runs.
+test "players who hold trials at once, as a night falls, each get the past as it was at one moment" {
+  set_time_limit(5m)
+  with_server(() => {
+    (ann, bob) = (sign_up("ann"), sign_up("bob"))
+    cup = host(ann, 2, night_seconds: 1)
+    elm = found(ann, cup, fair)
+    expect ann.post("{cup}/start", "").status() == 200
+    wait(each(1900ms, 1998ms, 1999ms, 2000ms, 2100ms))
+    pages = simulate(only: [], () => tasks.map([ann, bob], it => trial(it, [fair], past_of(elm))))
+
+    wait(1s)
+    for page in pages {
+      run = page.policies[0].runs[0]
+      expect page.actual == run.totals() and run.nights == nights_of(ann, elm)[..page.nights]
+    }
+  })
+}
+
 type UpToThree = Int where 0 <= it <= 3
 
 // What's done to a town before one of its nights.

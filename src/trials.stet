@@ -2,6 +2,7 @@
 import error
 import json { Json }
 import server/http { Request, SignedIn }
+import server/slots
 import server/verbs { Verbs }
 import ./history { Overview }
 import ./night
@@ -17,7 +18,13 @@ const max_policies = 12
 const max_seeds = 20
 const max_nights_in_all = 6000
 
-pub fn add_routes(edit router: http.Router<Text>) { router.read("POST /trials", hold) }
+const one_each = slots.Limit { name: "trials", max_per_key: 1 }
+
+// The nights are played on a helper thread, so the long limit holds up nobody. `slow` would do that
+// too, but it refuses a ninth player with 429.
+pub fn add_routes(edit router: http.Router<Text>) {
+  router.with(http.Options { cpu: 30s }, group => group.read("POST /trials", hold))
+}
 
 data Candidate is Json { name: NewName, rules: Rules }
 
@@ -143,11 +150,15 @@ fn compare(candidates: [Candidate], settings: [Setting]) -> List<Verdict> {
 data Actual is Json { score: Int, cooperation_rate: F64?, wrongful_shunnings: Int }
 data Trial is Json { nights: Int, policies: List<Verdict>, actual: Actual? }
 
-fn hold(_: SignedIn<Text>, request: Request, new: NewTrial) -> Trial {
+fn hold(caller: SignedIn<Text>, request: Request, new: NewTrial) -> Trial {
   Plan { settings, actual } = plan_for(request, new)
+  policies = slots.try_run(one_each, caller.id, () => {
+    request.compute(() => compare(new.policies, settings))
+  }) else fail error.new(429, "You already have a trial running.", code: "trial_running")
+
   Trial {
     nights: settings[0].guests.size,
-    policies: request.compute(() => compare(new.policies, settings)),
+    policies,
     actual: actual.map(tally => Actual {
       score: tally.score(),
       cooperation_rate: tally.cooperation_rate(),

@@ -13,6 +13,9 @@ data Joined is Json { token: Text }
 pub data Made is Json { id: Text }
 data Booking is Json { night: Int }
 pub data Progress is Json { nights_played: Int }
+data Totals is Json { score: Int, cooperation_rate: F64, wrongful_shunnings: Int }
+data Tried is Json { runs: List<Totals> }
+data Trial is Json { nights: Int, policies: List<Tried>, actual: Totals }
 
 // Starts the server, and waits until it says that it's ready.
 pub fn start() -> exec.Child {
@@ -90,6 +93,16 @@ pub fn play(nights: Int) {
 
     _ = host.get("/towns/{id}/nights/{nights}")
     _ = host.get("/towns/{id}/residents/Ada?limit=20")
+  }
+
+  // The largest trial on a town's past. Each policy has the town's own rules, so each run is real.
+  policies = List.filled(12, largest_town()).join(",")
+  body: Text = "\{\"policies\":[{policies}],\"town\":{json.quote(ids[0])}}"
+  asked_at = Clock.monotonic()
+  tried = host.post_json<Trial>("/trials", body)
+  if Clock.monotonic() - asked_at > 10s { panic("a trial took over 10 seconds") }
+  if tried.nights != nights or tried.policies != List.filled(12, Tried { runs: [tried.actual] }) {
+    panic("a town's own rules didn't give its own past")
   }
 
   if exec.stop(server, :term, 10s) is not :exited(0) { panic("the server didn't stop cleanly") }
