@@ -1,4 +1,5 @@
 // Standings, and the record of how they change. Only this module can give or remove a mark.
+import arrays
 import server/store
 import ./events { deserves_penalty, Event, Mark }
 import ./policy { Act, covers, Deed, is_first_to_cover, Policy }
@@ -142,7 +143,11 @@ pub type Ledger {
   pub readonly opening: Board,
   pub readonly board: Board,
   pub readonly records: List<Record>,
+
+  // Every meeting needs these, and adding up the marks each time would slow a trial down.
+  pub readonly standings: [Int; seats],
 }
+  claim every seat in 0..seats { @standings[seat] == @board.standing(seat) }
   claim every seat in 0..seats {
     @board.standing(seat) == @opening.standing(seat) + total_change(@records, seat)
   }
@@ -177,7 +182,8 @@ pub fn Ledger.open(night: Int, take policy: Policy, opening: Board) -> Ledger {
     records += expire(edit board.marks[seat], seat, night)
   }
 
-  Ledger { night, policy, opening, board, records }
+  standings = arrays.map(board.marks, marks => total(marks))
+  Ledger { night, policy, opening, board, records, standings }
 }
 
 // Removes one seat's expired marks, and returns a record of each.
@@ -241,8 +247,12 @@ pub fn Ledger.record(edit self, who: Seat, event: Event) {
   }
 
   mark = @mark_for(who, event)
-  if mark is some(given) { @board.marks[who].push(given) }
-  @records.push(Record { who, event, mark, standing: @board.standing(who) })
+  if mark is some(given) {
+    @board.marks[who].push(given)
+    @standings[who] += given.points
+  }
+
+  @records.push(Record { who, event, mark, standing: @standings[who] })
 }
 
 fn Ledger.mark_for(self, who: Seat, event: Event) -> Mark? {

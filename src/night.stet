@@ -198,13 +198,13 @@ fn Crowd.meet(edit self, edit ledger: Ledger, encounter: Encounter) {
     are_true_to_board(ledger.records, ledger.opening, ledger.night)
   }
 
-  (asked, meeting) = (encounter.asked, @answer(ledger.board, encounter))
+  (asked, meeting) = (encounter.asked, @answer(ledger, encounter))
   ledger.record(asked, :was_asked(meeting))
   @settle(asked, meeting, ledger.night, proof_only(meetings_in(old ledger.records)))
   if @would_report(meeting) { record_report(edit ledger, asked, meeting) }
 }
 
-fn Crowd.answer(self, board: Board, encounter: Encounter) -> Meeting {
+fn Crowd.answer(self, ledger: Ledger, encounter: Encounter) -> Meeting {
   claim luck_of(encounter.asked, result) == encounter
   claim (result.choice is :helped)
     == if encounter.asked < residents {
@@ -217,12 +217,12 @@ fn Crowd.answer(self, board: Board, encounter: Encounter) -> Meeting {
   claim is_true_meeting(
     encounter.asked,
     result,
-    board.marks[encounter.asked],
-    board.marks[encounter.asker],
+    ledger.board.marks[encounter.asked],
+    ledger.board.marks[encounter.asker],
   )
 
   (asked, asker) = (encounter.asked, encounter.asker)
-  (own_standing, asker_standing) = (board.standing(asked), board.standing(asker))
+  (own_standing, asker_standing) = (ledger.standings[asked], ledger.standings[asker])
   name = repute(asker_standing)
   sight = Sight {
     own_standing,
@@ -241,7 +241,8 @@ fn Crowd.answer(self, board: Board, encounter: Encounter) -> Meeting {
     is_wrongful_shunning: choice is :refused
       and is_resident(asked)
       and is_resident(asker)
-      and board.is_wronged(asker),
+      and asker_standing < 0
+      and ledger.board.is_wronged(asker),
   }
 }
 
