@@ -42,6 +42,8 @@ pub type Guests = [Script?; beds]
 
 // Visitors take the beds in order, from the first.
 pub fn in_beds(scripts: [Script]) -> Guests {
+  claim every bed in 0..beds { result[bed] == scripts.get(bed) }
+
   var guests: Guests = [none; beds]
   for bed, script in scripts { guests[bed] = script }
   guests

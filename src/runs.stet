@@ -16,9 +16,54 @@ pub data Run { tally: Tally, nights: List<Summary> }
 
 // It's given nothing of the trial's other runs, so they can't change it.
 pub fn play(setting: Setting, rules: Rules) -> Run uses nothing {
+  // It plays each of its nights once, in order, with that night's luck, visitors and rules.
+  claim night.play.calls.size == setting.guests.size
+  claim before night.play(_, given, visitors, plan) {
+    plan.night == night.play.calls.size + 1
+      and plan == schedule.draw(setting.seed, plan.night)
+      and setting.guests.get(plan.night - 1) == some(visitors)
+      and if plan.night <= setting.kept.size {
+        given == setting.kept[plan.night - 1]
+      } else {
+        given.rules == rules
+      }
+  }
+
+  // It starts as a new town does, and each night starts from where the last left it.
+  claim before night.play(people, _, _, _) {
+    if night.play.calls.size == 0 {
+      people == Population.new()
+    } else {
+      last night.play returned played and people == played.population
+    }
+  }
+
+  // Its figures are those of the nights that it played.
+  claim before summary.summarize(people, given) {
+    summary.summarize.calls.size + 1 == night.play.calls.size
+      and last night.play(people, _, _, _) returned played
+      and given == played
+  }
+
+  claim result.nights.size == setting.guests.size
+  claim result.nights.map(one => some(one)) == summary.summarize.calls.map(call => call.result)
+  claim result.tally.meetings == result.nights.sum(one => one.tally.meetings)
+    and result.tally.helps == result.nights.sum(one => one.tally.helps)
+    and result.tally.wrongful_shunnings == result.nights.sum(one => one.tally.wrongful_shunnings)
+
+  // No luck is drawn for any later night.
+  claim before schedule.draw(_, number) { 1 <= number <= setting.guests.size }
+
   tried = Policy { from_night: setting.kept.size + 1, rules }
   var town = Population.new(), tally = Tally {}, nights = List<Summary>()
   for at, guests in setting.guests {
+    invariant night.play.calls.size == at
+    invariant if at == 0 {
+      town == Population.new()
+    } else {
+      last night.play returned played and town == played.population
+    }
+
     policy = if at < setting.kept.size { setting.kept[at] } else { tried }
     outcome = night.play(town, policy, guests, schedule.draw(setting.seed, at + 1))
     summed = summary.summarize(town, outcome)

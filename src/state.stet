@@ -180,10 +180,27 @@ pub fn State.policy_on(self, town_id: Str, night: Int) -> Policy {
 
 // A town's visitors on one night, in the order of their beds.
 pub fn State.visits_to(self, town_id: Str, night: Int) -> List<Visit> {
-  @visits.all().under((town_id, night)).values()
+  claim every visit in result {
+    any bed: Int { @visits.row((town_id, night, bed)) == some(visit) }
+  }
+
+  rows = @visits.all().under((town_id, night)).to_list()
+  prove every (key, visit) in rows { @visits.row(key) == some(visit) }
+  prove every (key, _) in rows { key.0 == town_id and key.1 == night }
+  prove every (key, visit) in rows { @visits.row((town_id, night, key.2)) == some(visit) }
+  rows.map(((_, visit)) => visit)
+}
+
+// Whether each of these visitors was sent to this town for this night.
+pub spec fn State.are_booked(self, town_id: Str, number: Int, guests: Guests) -> Bool {
+  every guest in guests {
+    guest is none or any bed: Int { @visits.row((town_id, number, bed))?.script == guest }
+  }
 }
 
 pub fn State.guests_on(self, town_id: Str, number: Int) -> Guests {
+  claim @are_booked(town_id, number, result)
+
   night.in_beds(@visits_to(town_id, number).map(visit => visit.script))
 }
 

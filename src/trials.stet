@@ -6,7 +6,7 @@ import server/slots
 import server/verbs { Verbs }
 import ./history { Overview }
 import ./night
-import ./policy { Rules }
+import ./policy { Policy, Rules }
 import ./runs { Run, Setting }
 import ./script { Script }
 import ./seats { beds }
@@ -23,6 +23,8 @@ const one_each = slots.Limit { name: "trials", max_per_key: 1 }
 // The nights are played on a helper thread, so the long limit holds up nobody. `slow` would do that
 // too, but it refuses a ninth player with 429.
 pub fn add_routes(edit router: http.Router<Text>) {
+  claim before http.Router.adds(_, route, _) { not route.writes }
+
   router.with(http.Options { cpu: 30s }, group => group.read("POST /trials", hold))
 }
 
@@ -77,8 +79,39 @@ fn on_fresh_luck(policies: Size, listed: Seeds, nights: NightCount, visitors: Vi
   Plan { settings: listed.map(seed => Setting { seed, guests }) }
 }
 
+spec fn has_played(state: State, id: Str, number: Int) -> Bool {
+  state.towns.row(id) is some(town)
+    and state.tournaments.row(town.tournament) is some(cup)
+    and number <= cup.nights_played
+}
+
+// Whether these are the last rules that were written for this night or an earlier one.
+spec fn is_in_force(state: State, id: Str, number: Int, policy: Policy) -> Bool {
+  policy.from_night <= number
+    and state.lawbooks.row((id, policy.from_night))?.rules == some(policy.rules)
+    and every later in policy.from_night + 1..=number { state.lawbooks.row((id, later)) is none }
+}
+
 // It reads all that the trial needs at once, so a night that falls meanwhile makes no difference.
 fn on_past(state: State, id: Str, from_night: FirstNight) -> Plan {
+  // Whoever asks, it reads no rules or visitors for a night that's still to come.
+  claim before State.policies_through(_, _, last_night) { has_played(state, id, last_night) }
+  claim before State.visits_to(_, _, number) { has_played(state, id, number) }
+
+  // It has every night that the town has played and no other, as the town really had them.
+  claim succeeds == has_played(state, id, from_night)
+  claim if succeeds {
+    state.towns.row(id) is some(real)
+      and state.tournaments.row(real.tournament) is some(cup)
+      and result.actual == some(real.tally)
+      and result.settings is [past]
+      and past.seed == cup.terms.seed
+      and past.guests.size == cup.nights_played
+      and past.kept.size == from_night - 1
+      and every at, guests in past.guests { state.are_booked(id, at + 1, guests) }
+      and every at, policy in past.kept { is_in_force(state, id, at + 1, policy) }
+  }
+
   town = error.found(state.towns.get(id))
   tournament = state.tournament_of(town)
   if from_night > tournament.nights_played { fail error.conflict(code: "not_played") }
@@ -135,7 +168,21 @@ fn verdict(name: Str, take views: List<RunView>) -> Verdict {
   }
 }
 
+spec fn is_view_of(view: RunView, tally: Tally) -> Bool {
+  view.score == tally.helps - tally.wrongful_shunnings
+    and view.wrongful_shunnings == tally.wrongful_shunnings
+}
+
 fn compare(candidates: [Candidate], settings: [Setting]) -> List<Verdict> {
+  // A run's figures come from its own rules and setting, whatever else is in the trial.
+  claim result.size == candidates.size and every at, one in result {
+    one.name == candidates[at].name
+      and one.runs.size == settings.size
+      and every i, run in one.runs {
+        is_view_of(run, runs.play(settings[i], candidates[at].rules).tally)
+      }
+  }
+
   by_setting = settings.map(setting => {
     rivals = candidates.map(candidate => runs.play(setting, candidate.rules))
     rivals.map(run => run_view(run, rivals, lists_every_night: settings.size == 1))
