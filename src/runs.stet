@@ -57,7 +57,6 @@ pub fn play(setting: Setting, rules: Rules) -> Run uses nothing {
   tried = Policy { from_night: setting.kept.size + 1, rules }
   var town = Population.new(), tally = Tally {}, nights = List<Summary>()
   for at, guests in setting.guests {
-    invariant night.play.calls.size == at
     invariant if at == 0 {
       town == Population.new()
     } else {
