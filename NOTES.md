@@ -1,7 +1,9 @@
 # Notes
 
 ## Open questions
-None.
+- Should the largest trial answer within 10 seconds however many players hold one at once? Today
+  trials share the cores, so a dozen of the very slowest at once can take longer. The other choice is
+  to refuse some of those players.
 
 ## Rules that must always hold
 1. Every change in a standing traces to one recorded event and one rule.
@@ -57,6 +59,7 @@ None.
 - A player may host 200 tournaments in all, and run 5 at once. Nothing can be deleted, even an account.
 - A trial counts toward none of those limits. The largest answers within 10 seconds, and neither real
   nights nor other requests wait for it.
+- A player who hangs up ends their trial, and may start another at once.
 - A trial that would get 400, 404 or 409 gets that, and not 429, while the player has another running.
 - In a trial, a field that's `null` counts as left out. An empty `visitors` beside `town` is refused.
 - A trial's policies may share a name. Any `from_night` that's too high gets 409, even one over 100.

@@ -15,7 +15,7 @@ api() { path=$1; shift; curl -s "127.0.0.1:8080$path" -H "Authorization: Bearer 
 field() { python3 -c "import json, sys; print(json.load(sys.stdin)['$1'])"; }
 
 token=$(curl -s 127.0.0.1:8080/join --json '{"name": "ann", "password": "a long password"}' | field token)
-cup=$(api /tournaments --json '{"name": "Trial", "nights": 10, "night_seconds": 1}' | field id)
+cup=$(api /tournaments --json '{"name": "Cup", "nights": 10, "night_seconds": 1}' | field id)
 town=$(api /tournaments/$cup/towns --json '{"name": "Elm", "rules": [
   {"when": "helped", "points": 1, "lasts": 2},
   {"when": "refused", "other": "good", "points": -3, "lasts": 2}]}' | field id)
@@ -41,6 +41,7 @@ api /towns/$town/residents/Ada    # what happened to Ada, and which rules marked
 | `GET /towns/:id/nights` | Each night's cooperation rate, wrongly shunned residents, and earnings by strategy |
 | `GET /towns/:id/nights/:night` | One night's residents, visitors and events, with the rule behind each change |
 | `GET /towns/:id/residents/:name` | One resident's history, latest night first |
+| `POST /trials` | Compares policies at once, on fresh luck or on a town's past. See [Trials](#trials) |
 
 A town's or a tournament's name has 1 to 60 characters, isn't blank, and can't hold U+0000 to U+001F
 or U+007F to U+009F. One that was stored before those were refused is shown as it is.
@@ -52,6 +53,9 @@ as `?from=`.
 All of a tournament's luck follows from its seed. You may choose one, as a whole number from 0 to
 10^15 - 1 or a text of 32 lower-case hex digits, and it's shown from the start as you gave it. Otherwise
 the server draws 128 secret bits, and shows them at the end as such a text.
+
+**A chosen seed lets anyone try policies on that tournament's coming nights,** by holding a trial on
+that seed. For a fair contest, let the server draw it.
 
 Tournaments that were stored when drawn seeds were numbers keep theirs. **Those can still be searched
 for** from a played night, in about 11 days on one core, and whoever finds one can foresee the rest.
@@ -90,6 +94,41 @@ repeat, and each is `help`, `refuse` or `judge`, which helps only a good name. I
 `refusers` or `everyone`. Each night you may send three visitors, each to a different rival, and a town
 has three beds.
 
+## Trials
+A trial plays its nights at once, answers with the results, and stores nothing. After the example above:
+
+```sh
+policies='[{"name": "none", "rules": []},
+  {"name": "harsh", "rules": [{"when": "refused", "points": -10, "lasts": 14}]}]'
+
+# On fresh luck: each policy governs a new town on each seed, with a pest in the first bed.
+api /trials --json '{"policies": '"$policies"', "seeds": [1, 2, 3, 4], "nights": 20,
+  "visitors": [{"moves": ["refuse"], "reports": "everyone"}]}'
+
+# On a town's past: what if Elm had changed its rules from night 4?
+api /trials --json '{"policies": '"$policies"', "town": "'$town'", "from_night": 4}'
+```
+
+It takes 1 to 12 `policies`, each with a `name` and `rules` as a town has, and either `seeds` or `town`.
+
+| Field | Meaning |
+|-|-|
+| `seeds` | 1 to 20 different seeds. Policies times seeds times nights may be 6,000 at most |
+| `nights` | With `seeds`. From 1 to 100, and 30 by default |
+| `visitors` | With `seeds`. Up to three scripts, which take the beds in that order every night |
+| `town` | Any town's id. Each policy goes through the nights that it has played so far, with the luck and the visitors that it had, even if its seed is still secret |
+| `from_night` | With `town`, and 1 by default. Earlier nights keep the town's real rules, and then the policy's replace them and all later rewrites. If that night hasn't been played, the answer is 409 `not_played` |
+
+The reply has the number of `nights`, and `policies` in the order given. Each has its `name`, its `runs`
+in the order of the seeds, `mean_score`, `lowest_score`, `highest_score`, and `wins`, which counts its
+runs of rank 1. A run has its `score`, `cooperation_rate` and `wrongful_shunnings` from night 1 on, and
+its `rank` among the policies on the same luck. Its `nights` are as `GET /towns/:id/nights` gives them,
+but with several seeds only the last is listed. On a town's past, `actual` has the town's real figures.
+
+You may have one trial at a time, and get 429 `trial_running` for another. The slowest takes about 2.5
+seconds of one core, and 0.6 on a town's past. Trials share the machine's cores, so it takes longer if
+more players hold one at once than there are cores. One that hasn't finished in 30 seconds is given up.
+
 ## What's proved, and what isn't
 **Proved,** of any one night in any town:
 - Each standing moves by exactly the sum of its recorded changes. Each mark comes from one event and
@@ -123,6 +162,17 @@ has three beds.
 - A scoreboard has every town that it's given, and marks one as `yours` just if the player that it's
   built for governs it. That each route builds it for its caller is only tested.
 
+**Proved,** of trials. These stop at the functions that read a town's past and play the runs:
+- A run starts as a new town does, and plays each of its nights once, in order, from where the last
+  left it. It does so by the function that plays real nights, with the schedule drawn from its seed and
+  the night's number, and draws none for a later night. Its counts are the sums of those nights'.
+- A run's score and wrongful shunnings follow from its own rules, luck and visitors, whatever else is
+  in the trial.
+- A town's past has its tournament's seed, and as many nights as it has played. Nights before
+  `from_night` have the rules that were in force, and every visitor is one who was sent to that town
+  for that night. It's refused just if the town is unknown or `from_night` hasn't been played.
+- The route is a read, and the compiler checks that a read saves nothing.
+
 The proofs cover calls that return, so they don't rule out a panic.
 
 **Checked on every save,** but not proved: nights are played in order and in all towns at once, a
@@ -131,9 +181,9 @@ nights, only rivals send visitors, and players stay within their limits.
 
 **Only tested:**
 - That no other reply gives away coming rules, a coming visitor's script or a drawn seed. Before the
-  first night, outsiders try every route in two worlds that differ in the secret. Between nights, a
-  fixed list of pages and refusals is compared, and searched for the seed's digits. Nothing checks
-  timing.
+  first night, outsiders try every route but trials in two worlds that differ in the secret. Between
+  nights, a fixed list of pages, trials and refusals is compared, and searched for the seed's digits.
+  Nothing checks timing.
 - That all 128 bits of a drawn seed are the system's random ones, and that each changes the meetings.
   A text seed reaches a night only through an HMAC-SHA-256 of the night's number, which is tested
   against Python's. That played nights are no help in finding the seed, or a later night, rests on the
@@ -144,6 +194,10 @@ nights, only rivals send visitors, and players stay within their limits.
 - How a schedule is drawn, who a town starts with, and that booked visitors get the beds that are shown.
 - How the counts become scores, rates and ranks, that the replies match the records, and who may call
   each route.
+- That a trial's reply is what a real town gets, with none of its visitors left out. Tests compare the
+  two on generated rules, rewrites and visitors. A trial's ranks, means and limits are only tested too.
+- That the slowest trial answers within 10 seconds, that nothing waits for it, and that a player has
+  one at a time. test/trials.stet tries those on the built server.
 - That crashes and disk faults leave no trace in any score or history.
 
 slow/longest.stet plays 12 towns for 100 nights, which takes about 50 MB of memory and 130 MB of disk.
