@@ -1,5 +1,4 @@
 // Standings, and the record of how they change. Only this module can give or remove a mark.
-import arrays
 import server/store
 import ./events { deserves_penalty, Event, Mark }
 import ./policy { Act, covers, Deed, is_first_to_cover, Policy }
@@ -182,7 +181,8 @@ pub fn Ledger.open(night: Int, take policy: Policy, opening: Board) -> Ledger {
     records += expire(edit board.marks[seat], seat, night)
   }
 
-  standings = arrays.map(board.marks, marks => total(marks))
+  var standings = [0; seats]
+  for seat in 0..seats { standings[seat] = board.standing(seat) }
   Ledger { night, policy, opening, board, records, standings }
 }
 
