@@ -1,9 +1,11 @@
 # Notes
 
 ## Open questions
-- Should the largest trial answer within 10 seconds however many players hold one at once? Today
-  trials share the cores, so a dozen of the very slowest at once can take longer. The other choice is
-  to refuse some of those players.
+- Should `rules_of` take a rival's rules before their night has been played? The ticket asks for any
+  town's latest rules, but that would give away coming ones, against rules 7 and 13. So today it takes
+  the latest that the town's page shows the caller, and a rival's town that has played no night gets
+  409. To take the very latest, those two rules would have to go, and rivals could read each other's
+  coming rules at will.
 
 ## Rules that must always hold
 1. Every change in a standing traces to one recorded event and one rule.
@@ -25,7 +27,9 @@
     whatever else is in the trial.
 12. A trial changes nothing in any town or tournament.
 13. A trial gives away no drawn seed, and nothing about a town's nights, rules or visitors that are
-    still to come.
+    still to come. Only a town's governor, who can already read its coming rules, may try them.
+14. A policy that names a town gets exactly the runs that it would get if I wrote out the `rules` in
+    its reply.
 
 ## Other rules
 - Players are trusted colleagues, so sign-up is open, and limits are for each account alone.
@@ -57,9 +61,12 @@
 - Meetings with visitors change standings and earnings, but aren't counted in any rate or score.
 - Towns with the same score share a rank.
 - A player may host 200 tournaments in all, and run 5 at once. Nothing can be deleted, even an account.
-- A trial counts toward none of those limits. The largest answers within 10 seconds, and neither real
-  nights nor other requests wait for it.
+- A trial counts toward none of those limits. The largest answers within 10 seconds if it has a core
+  to itself, and neither real nights nor other requests wait for it. Trials share the cores, and nobody
+  is refused because others are holding one.
 - A player who hangs up ends their trial, and may start another at once.
 - A trial that would get 400, 404 or 409 gets that, and not 429, while the player has another running.
 - In a trial, a field that's `null` counts as left out. An empty `visitors` beside `town` is refused.
 - A trial's policies may share a name. Any `from_night` that's too high gets 409, even one over 100.
+- A trial's other refusals come before a 404 or 409 for `rules_of`, apart from 429. An unknown
+  `rules_of` gets 404 even if another policy names a town whose rules are still secret.
