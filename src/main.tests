@@ -943,6 +943,7 @@ data TriedRun is Json {
 
 data Tried is Json {
   name: Text,
+  rules: json.RawJson?,
   runs: List<TriedRun>,
   mean_score: F64,
   lowest_score: Int,
@@ -958,9 +959,15 @@ fn Tried.ranks(self) -> List<Int> { @runs.map(run => run.rank) }
 const harshest = `[{"when":"refused","points":-10,"lasts":14}]`
 const pest = `{"moves":["refuse"],"reports":"everyone"}`
 
-// Each policy is given by its rules, and named for its place. `rest` has the other fields.
+// The field that gives a policy its rules, which are either written out or a town's path.
+fn rules_field(source: Str) -> Text {
+  id = source.strip_prefix("/towns/") else return "\"rules\":{source}"
+  "\"rules_of\":\"{id}\""
+}
+
+// Each policy is given as for `rules_field`, and named for its place. `rest` has the other fields.
 fn ask_trial(player: TestClient, policies: [Str], rest: Str) -> Reply {
-  listed = List.filled_by(policies.size, i => "\{\"name\":\"Plan {i}\",\"rules\":{policies[i]}}")
+  listed = List.filled_by(policies.size, i => "\{\"name\":\"Plan {i}\",{rules_field(policies[i])}}")
   fields = ["\"policies\":[{listed.join(",")}]", "{rest}"].filter(field => not field.is_empty())
   player.post("/trials", "\{{fields.join(",")}}")
 }
@@ -1267,6 +1274,125 @@ test "a run on fresh luck is what a real town gets, whatever else is in the tria
 
     crowded = trial(ann, [harsh, tried, fair], "{rest},\"seeds\":[8,7,6]").policies[1].runs[1]
     expect crowded.nights == [nights[2]] and crowded.totals() == totals
+  })
+}
+
+// A policy's `rules` in a trial's reply, as JSON.
+fn Tried.listed_rules(self) -> Text? { @rules.map(rules => json.encode(rules)) }
+
+// Plays five nights, and then runs the scene with Cy, who has no town, the tournament, Elm and Oak.
+// Elm has the sample rules, a pest on night 2 and no rules from night 4. Oak has the harshest.
+fn with_elm_and_oak(scene: fn(TestClient, Str, Str, Str)) {
+  with_server(() => {
+    (ann, bob, cy) = (sign_up("ann"), sign_up("bob"), sign_up("cy"))
+    cup = host(ann, 5)
+    (elm, oak) = (found(ann, cup, fair), found(bob, cup, harshest))
+    begin(ann, cup)
+    wait(1h)
+    expect bob.post("{elm}/visitors", pest).int_at("night") == 2
+    wait(2h)
+    expect rewrite(ann, elm, "[]").int_at("from_night") == 4
+    wait(2h)
+    scene(cy, cup, elm, oak)
+  })
+}
+
+test "a policy may take a town's latest rules, and only then does the reply list them" {
+  with_elm_and_oak((cy, _, elm, oak) => {
+    tried = trial(cy, [elm, oak, fair], first_seeds(4)).policies
+    expect tried.map(it => it.scores())
+      == [[2684, 3443, 3282, 4538], [-208, 1492, 2629, 338], [5613, 5009, 6300, 5956]]
+    expect tried.map(it => it.listed_rules()) == ["[]", harshest, none]
+    expect tried.map(it => it.name) == ["Plan 0", "Plan 1", "Plan 2"] and tried[2].wins == 4
+  })
+}
+
+test "a town's rules can be tried on its own past, or on another's" {
+  with_elm_and_oak((cy, _, elm, oak) => {
+    whole = trial(cy, [elm, oak], past_of(elm))
+    expect whole.policies.map(it => it.scores()) == [[969], [350]] and whole.actual?.score == 822
+    expect trial(cy, [elm, oak], past_of(elm, 3)).policies.map(it => it.scores()) == [[857], [536]]
+  })
+}
+
+const five_nights = `"nights":5,"seeds":[7]`
+
+test "several policies may name one town, and they take nothing of it but its rules" {
+  with_elm_and_oak((cy, _, elm, _) => {
+    tried = trial(cy, [elm, elm, "[]"], five_nights).policies
+    expect tried.map(it => (it.scores(), it.ranks())) == [([969], [1]), ([969], [1]), ([969], [1])]
+  })
+}
+
+test "a governor can try their own rules before any night, and as soon as they rewrite them" {
+  with_server(() => {
+    ann = sign_up("ann")
+    ash = found(ann, host(ann, 5), `[{"when":"refused","other":"good","points":-3}]`)
+    first = trial(ann, [ash], five_nights).policies[0]
+    expect first.scores() == [717]
+    expect first.listed_rules() == `[{"when":"refused","other":"good","points":-3,"lasts":3}]`
+    expect first.listed_rules() == ann.get(ash).json_at("policies.0.rules")
+
+    expect rewrite(ann, ash, fair).status() == 200
+    second = trial(ann, [ash], five_nights).policies[0]
+    expect second.scores() == [793] and second.listed_rules() == fair
+  })
+}
+
+test "a rival's rules can be tried once they've been in force, and no sooner" {
+  with_server(() => {
+    (ann, bob) = (sign_up("ann"), sign_up("bob"))
+    made = ann.post("/tournaments", `{"name":"Cup","nights":5,"night_seconds":3600}`)
+    cup = "/tournaments/{made.text_at("id")}"
+    yew = found(bob, cup, harshest)
+    unplayed = ask_trial(ann, [yew], first_seeds(1))
+    expect unplayed.status() == 409 and unplayed.text_at("error") == "not_played"
+    expect ask_trial(ann, [yew, "/towns/nowhere"], first_seeds(1)).status() == 404
+    begin(ann, cup)
+    expect ask_trial(ann, [yew], first_seeds(1)).body == unplayed.body
+
+    wait(2h)
+    before = trial(ann, [yew], first_seeds(1))
+    expect before.policies[0].scores() == [-208]
+
+    // Only Bob gets his rewrite until its night has been played, though Ann is the host.
+    expect rewrite(bob, yew, fair).int_at("from_night") == 3
+    his = trial(bob, [yew], first_seeds(1))
+    expect his.policies[0].scores() == [5613] and his.policies[0].listed_rules() == fair
+    wait(58m)
+    expect trial(ann, [yew], first_seeds(1)) == before
+    wait(2m)
+    expect trial(ann, [yew], first_seeds(1)) == his
+  })
+}
+
+// Asks for a trial whose second policy has these fields after its name.
+fn ask_with_second(player: TestClient, fields: [Str]) -> Reply {
+  second = fields.map(field => ",{field}").join("")
+  policies = "[\{\"name\":\"a\",\"rules\":[]},\{\"name\":\"b\"{second}}]"
+  player.post("/trials", "\{\"policies\":{policies},{five_nights}}")
+}
+
+test "a policy has exactly one of rules and rules_of, which has to be a town" {
+  with_elm_and_oak((cy, cup, elm, _) => {
+    named = rules_field(elm)
+    expect bad_field(ask_with_second(cy, [`"rules":[]`, named])) == "policies[1]"
+    expect bad_field(ask_with_second(cy, [])) == "policies[1]"
+    expect bad_field(ask_with_second(cy, [`"rules_of":null`])) == "policies[1]"
+    expect bad_field(ask_with_second(cy, [`"rules":null`])) == "policies[1]"
+    expect bad_field(ask_with_second(cy, [`"rules_of":7`])) == "policies[1].rules_of"
+    expect ask_with_second(cy, [`"rules":null`, named]).json_at("policies.1.rules") == "[]"
+    expect ask_with_second(cy, [`"rules":[]`, `"rules_of":null`]).body
+      == ask_with_second(cy, [`"rules":[]`]).body
+
+    for id in ["nowhere", "", cup.trim_prefix("/tournaments/")] {
+      expect ask_with_second(cy, ["\"rules_of\":\"{id}\""]).status() == 404
+      expect ask_trial(cy, ["/towns/{id}"], past_of(elm)).status() == 404
+    }
+
+    // The other refusals come first.
+    expect ask_trial(cy, List.filled(11, "/towns/nowhere"[..]), first_seeds(20)).status() == 400
+    expect ask_trial(cy, ["/towns/nowhere"], past_of(elm, 6)).status() == 409
   })
 }
 

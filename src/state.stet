@@ -152,6 +152,12 @@ pub fn State.town_of(self, tournament_id: Str, player: Str) -> (Text, Town)? {
   @towns.find(it => it.entry, (tournament_id, player))
 }
 
+// The last night whose rules a player may see. Rivals see a policy only once it has been in force.
+pub fn State.last_night_shown(self, town: Town, viewer: Str) -> Int {
+  tournament = @tournament_of(town)
+  if viewer == town.governor { tournament.next_night() } else { tournament.nights_played }
+}
+
 // A town's policies that start on or before a night, oldest first.
 pub fn State.policies_through(self, town_id: Str, night: Int) -> List<Policy> {
   claim every policy in result {

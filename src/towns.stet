@@ -33,14 +33,7 @@ fn view(state: State, id: Str, viewer: Str) -> TownView {
   }
 
   town = error.found(state.towns.get(id))
-  tournament = state.tournament_of(town)
-  last_night = if viewer == town.governor {
-    tournament.next_night()
-  } else {
-    tournament.nights_played
-  }
-
-  policies = state.policies_through(id, last_night)
+  policies = state.policies_through(id, state.last_night_shown(town, viewer))
     .map(policy => PolicyView { from_night: policy.from_night, rules: policy.rules })
 
   TownView { id, tournament: town.tournament, name: town.name, policies }

@@ -28,9 +28,10 @@ pub fn add_routes(edit router: http.Router<Text>) {
   router.with(http.Options { cpu: 30s }, group => group.read("POST /trials", hold))
 }
 
-data Candidate is Json { name: NewName, rules: Rules }
+data NewPolicy is Json { name: NewName, rules: Rules?, rules_of: Text? }
+  where (rules is none) != (rules_of is none), "takes exactly one of rules and rules_of"
 
-type Candidates = List<Candidate> where 1 <= it.size <= max_policies
+type NewPolicies = List<NewPolicy> where 1 <= it.size <= max_policies
 type Visitors = List<Script> where it.size <= beds
 
 type Seeds = List<Seed>
@@ -40,7 +41,7 @@ type Seeds = List<Seed>
 type FirstNight = Int where it >= 1
 
 data NewTrial is Json {
-  policies: Candidates,
+  policies: NewPolicies,
   seeds: Seeds?,
   nights: NightCount?,
   visitors: Visitors?,
@@ -55,7 +56,7 @@ fn refuse_if(is_given: Bool, field: Str, reason: error.Sentence) {
   if is_given { fail error.with_field(error.bad_request(reason), field) }
 }
 
-fn plan_for(request: Request, new: NewTrial) -> Plan {
+fn plan_for(state: State, new: NewTrial) -> Plan {
   match (new.seeds, new.town) {
     (some(listed), none) => {
       refuse_if(new.from_night is not none, "from_night", "can't be given beside seeds")
@@ -64,7 +65,7 @@ fn plan_for(request: Request, new: NewTrial) -> Plan {
     (none, some(id)) => {
       refuse_if(new.nights is not none, "nights", "can't be given beside town")
       refuse_if(new.visitors is not none, "visitors", "can't be given beside town")
-      database.read(request, state => on_past(state, id, new.from_night else 1))
+      on_past(state, id, new.from_night else 1)
     }
     else => fail error.bad_request("A trial takes exactly one of seeds and town.")
   }
@@ -92,7 +93,6 @@ spec fn is_in_force(state: State, id: Str, number: Int, policy: Policy) -> Bool 
     and every later in policy.from_night + 1..=number { state.lawbooks.row((id, later)) is none }
 }
 
-// It reads all that the trial needs at once, so a night that falls meanwhile makes no difference.
 fn on_past(state: State, id: Str, from_night: FirstNight) -> Plan {
   // Whoever asks, it reads no rules or visitors for a night that's still to come.
   claim before State.policies_through(_, _, last_night) { has_played(state, id, last_night) }
@@ -125,6 +125,41 @@ fn on_past(state: State, id: Str, from_night: FirstNight) -> Plan {
   Plan { settings: [setting], actual: town.tally }
 }
 
+// The last rules that a town's page shows this player. A rival's coming rewrite makes no
+// difference, since even a refusal would give it away.
+fn latest_rules(state: State, id: Str, viewer: Str) -> Rules {
+  last_night = state.last_night_shown(error.found(state.towns.get(id)), viewer)
+  if last_night == 0 {
+    fail error.conflict(
+      "A rival's rules are secret until their town has played.",
+      code: "not_played",
+    )
+  }
+
+  state.policy_on(id, last_night).rules
+}
+
+// A policy with the rules that it will try. It's borrowed if they came from a town.
+data Candidate { name: Text, rules: Rules, is_borrowed: Bool }
+
+fn candidate_for(state: State, policy: NewPolicy, viewer: Str) -> Candidate {
+  rules = match policy.rules_of {
+    some(id) => latest_rules(state, id, viewer)
+    none => policy.rules else panic("a policy has rules or names a town")
+  }
+
+  Candidate { name: policy.name, rules, is_borrowed: policy.rules_of is not none }
+}
+
+fn candidates_for(state: State, policies: [NewPolicy], viewer: Str) -> List<Candidate> {
+  // An unknown town gets 404, even after one whose rules are still secret.
+  for policy in policies {
+    if policy.rules_of is some(id) and not state.towns.has(id) { fail error.not_found() }
+  }
+
+  policies.map(policy => candidate_for(state, policy, viewer))
+}
+
 data RunView is Json {
   score: Int,
   cooperation_rate: F64?,
@@ -149,6 +184,7 @@ fn run_view(run: Run, rivals: [Run], lists_every_night: Bool) -> RunView {
 
 data Verdict is Json {
   name: Text,
+  rules: Rules?,
   runs: List<RunView>,
   mean_score: F64,
   lowest_score: Int,
@@ -156,10 +192,11 @@ data Verdict is Json {
   wins: Int,
 }
 
-fn verdict(name: Str, take views: List<RunView>) -> Verdict {
+fn verdict(candidate: Candidate, take views: List<RunView>) -> Verdict {
   scores = views.map(view => view.score)
   Verdict {
-    name,
+    name: candidate.name,
+    rules: if candidate.is_borrowed { candidate.rules } else { none },
     mean_score: F64(scores.sum()) / F64(scores.size),
     lowest_score: scores.min() else panic("a policy has a run"),
     highest_score: scores.max() else panic("a policy has a run"),
@@ -188,19 +225,21 @@ fn compare(candidates: [Candidate], settings: [Setting]) -> List<Verdict> {
     rivals.map(run => run_view(run, rivals, lists_every_night: settings.size == 1))
   })
 
-  List.filled_by(
-    candidates.size,
-    at => verdict(candidates[at].name, by_setting.map(views => views[at])),
-  )
+  List.filled_by(candidates.size, at => verdict(candidates[at], by_setting.map(views => views[at])))
 }
 
 data Actual is Json { score: Int, cooperation_rate: F64?, wrongful_shunnings: Int }
 data Trial is Json { nights: Int, policies: List<Verdict>, actual: Actual? }
 
 fn hold(caller: SignedIn<Text>, request: Request, new: NewTrial) -> Trial {
-  Plan { settings, actual } = plan_for(request, new)
+  // It reads all that the trial needs at once, so a night that falls meanwhile makes no difference.
+  (Plan { settings, actual }, candidates) = database.read(
+    request,
+    state => (plan_for(state, new), candidates_for(state, new.policies, caller.id)),
+  )
+
   policies = slots.try_run(one_each, caller.id, () => {
-    request.compute(() => compare(new.policies, settings))
+    request.compute(() => compare(candidates, settings))
   }) else fail error.new(429, "You already have a trial running.", code: "trial_running")
 
   Trial {
