@@ -1396,6 +1396,47 @@ test "a policy has exactly one of rules and rules_of, which has to be a town" {
   })
 }
 
+test "a policy that names a town gets the runs that it would with the reply's rules written out" (
+  eves: [Eve; 3],
+  rules: [Rule; 3],
+  kept: OfThree,
+) {
+  set_time_limit(5m)
+  with_server(() => {
+    ann = sign_up("ann")
+    (elm, twin) = play_twins(ann, eves, json.encode(rules), kept + 1)
+    last = eves.last_where(eve => eve.rewrites) else eves[0]
+    (elms, twins) = (json.encode(last.rules), json.encode(rules))
+    visitors = json.encode(last.scripts[..last.visitors])
+    for rest in [past_of(elm, kept + 1), "\"nights\":3,\"seeds\":[7,8],\"visitors\":{visitors}"] {
+      named = trial(ann, [elm, fair, twin], rest)
+      expect named.policies.map(it => it.listed_rules()) == [elms, none, twins]
+      expect trial(ann, [elms, fair, twins], rest)
+        == TrialPage { ..named, policies: named.policies.map(it => Tried { ..it, rules: none }) }
+    }
+  })
+}
+
+test "a rival who names a town as its night falls gets its rules and its past from one moment" {
+  set_time_limit(5m)
+  with_server(() => {
+    (ann, bob) = (sign_up("ann"), sign_up("bob"))
+    cup = host(ann, 3, night_seconds: 1)
+    elm = found(ann, cup, fair)
+    expect ann.post("{cup}/start", "").status() == 200
+    wait(1500ms)
+    expect rewrite(ann, elm, harsh).int_at("from_night") == 2
+    wait(each(400ms, 498ms, 499ms, 500ms, 600ms))
+    replies = simulate(only: [], () => tasks.map_index(2, i => {
+      if i == 0 { rewrite(ann, elm, "[]") } else { ask_trial(bob, [elm, elm], past_of(elm)) }
+    }))
+
+    is_in_time = replies[0].int_at("from_night") == 2
+    in_force = [fair, if is_in_time { "[]" } else { harsh }, "[]"][replies[1].int_at("nights") - 1]
+    expect [0, 1].all(i => replies[1].json_at("policies.{i}.rules") == in_force)
+  })
+}
+
 // A player and their rival, with one tournament that has had a night and two that are still open.
 fn set_up_customer(name: Str) -> Customer {
   (player, rival) = (sign_up(name), sign_up("{name}rival"))
@@ -1411,7 +1452,7 @@ fn set_up_customer(name: Str) -> Customer {
   expect host_with_seed(player, `"0123456789abcdef0123456789abcdef"`).status() == 201
   luck = `"nights":1,"seeds":[7,"0123456789abcdef0123456789abcdef"]`
   expect trial(player, [fair], "{luck},\"visitors\":[{pest}]").nights == 1
-  expect trial(player, [fair], past_of(away, 1)).nights == 1
+  expect trial(player, [fair, home, away], past_of(away, 1)).nights == 1
   Customer { people: [player, rival] }
 }
 
@@ -1541,13 +1582,32 @@ fn Cast.seen_by_outsiders(self) -> List<Text> {
     ]
 
     expect refusals.all(reply => 400 < reply.status() < 500)
-    tried = [@elm, @oak].flat_map(
-      town => [1, 2, 3].map(night => ask_trial(reader, [harsh], past_of(town, night)))
-    )
+    tried = [@elm, @oak].flat_map(town => {
+      [1, 2, 3].map(night => ask_trial(reader, [harsh], past_of(town, night)))
+        + [past_of(town), five_nights].map(rest => ask_trial(reader, [@elm, @oak], rest))
+    })
 
     (paths.map(path => reader.get(path)) + refusals + tried).map(
       reply => "{reply.status()} {reply.body}"
     )
+  })
+}
+
+test "before the first night, a trial that names a town tells others nothing of its rules" {
+  is_started = each(false, true)
+  with_server(() => {
+    cast = assemble(player => host(player, 2))
+    if is_started { begin(cast.bo, cast.cup) }
+    seen = [fair, harsh, "[]"].map(rules => {
+      expect rewrite(cast.ann, cast.elm, rules).status() == 200
+
+      // Bo may try Oak's rules, which mustn't open Elm's to him.
+      replies = cast.outsiders.map(reader => ask_trial(reader, [cast.oak, cast.elm], five_nights))
+      expect replies.map(reply => reply.status()) == [409, 409, 401]
+      replies.map(reply => reply.body)
+    })
+
+    expect Set.of(seen).size == 1
   })
 }
 

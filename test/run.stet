@@ -96,13 +96,15 @@ pub fn play(nights: Int) {
   }
 
   // The largest trial on a town's past. Each policy has the town's own rules, so each run is real.
-  policies = List.filled(12, largest_town()).join(",")
-  body: Text = "\{\"policies\":[{policies}],\"town\":{json.quote(ids[0])}}"
-  asked_at = Clock.monotonic()
-  tried = host.post_json<Trial>("/trials", body)
-  if Clock.monotonic() - asked_at > 10s { panic("a trial took over 10 seconds") }
-  if tried.nights != nights or tried.policies != List.filled(12, Tried { runs: [tried.actual] }) {
-    panic("a town's own rules didn't give its own past")
+  named = ids.map(id => json.object().put("name", "Theirs").put("rules_of", id).finish())
+  for policies in [List.filled(12, largest_town()), named] {
+    body: Text = "\{\"policies\":[{policies.join(",")}],\"town\":{json.quote(ids[0])}}"
+    asked_at = Clock.monotonic()
+    tried = host.post_json<Trial>("/trials", body)
+    if Clock.monotonic() - asked_at > 10s { panic("a trial took over 10 seconds") }
+    if tried.nights != nights or tried.policies != List.filled(12, Tried { runs: [tried.actual] }) {
+      panic("a town's own rules didn't give its own past")
+    }
   }
 
   if exec.stop(server, :term, 10s) is not :exited(0) { panic("the server didn't stop cleanly") }
