@@ -125,9 +125,32 @@ fn on_past(state: State, id: Str, from_night: FirstNight) -> Plan {
   Plan { settings: [setting], actual: town.tally }
 }
 
+spec fn governs(state: State, id: Str, player: Str) -> Bool {
+  state.towns.row(id) is some(town) and town.governor == player
+}
+
+// Whether these are the town's rules for its next night, if the viewer governs it, and otherwise
+// for the last that it played.
+spec fn are_latest(state: State, id: Str, viewer: Str, rules: Rules) -> Bool {
+  state.towns.row(id) is some(town)
+    and state.tournaments.row(town.tournament) is some(cup)
+    and any policy: Policy {
+      policy.rules == rules
+        and is_in_force(
+          state,
+          id,
+          cup.nights_played + if town.governor == viewer { 1 } else { 0 },
+          policy,
+        )
+    }
+}
+
 // The last rules that a town's page shows this player. A rival's coming rewrite makes no
 // difference, since even a refusal would give it away.
 fn latest_rules(state: State, id: Str, viewer: Str) -> Rules {
+  claim succeeds == (governs(state, id, viewer) or has_played(state, id, 1))
+  claim if succeeds { are_latest(state, id, viewer, result) }
+
   last_night = state.last_night_shown(error.found(state.towns.get(id)), viewer)
   if last_night == 0 {
     fail error.conflict(
@@ -152,6 +175,24 @@ fn candidate_for(state: State, policy: NewPolicy, viewer: Str) -> Candidate {
 }
 
 fn candidates_for(state: State, policies: [NewPolicy], viewer: Str) -> List<Candidate> {
+  // It reads no rules for a night that's still to come, unless they're the viewer's own.
+  claim before State.policies_through(_, id, last_night) {
+    governs(state, id, viewer) or has_played(state, id, last_night)
+  }
+
+  claim succeeds == every policy in policies {
+    if policy.rules_of is some(id) { governs(state, id, viewer) or has_played(state, id, 1) }
+  }
+
+  claim if succeeds {
+    result.size == policies.size and every at, one in result {
+      one.name == policies[at].name and match policies[at].rules_of {
+        some(id) => one.is_borrowed and are_latest(state, id, viewer, one.rules)
+        none => not one.is_borrowed and policies[at].rules == some(one.rules)
+      }
+    }
+  }
+
   // An unknown town gets 404, even after one whose rules are still secret.
   for policy in policies {
     if policy.rules_of is some(id) and not state.towns.has(id) { fail error.not_found() }
@@ -220,6 +261,11 @@ fn compare(candidates: [Candidate], settings: [Setting]) -> List<Verdict> {
       }
   }
 
+  // The rules that it lists are those that were tried, and it lists just the borrowed ones.
+  claim every at, one in result {
+    one.rules == if candidates[at].is_borrowed { some(candidates[at].rules) } else { none }
+  }
+
   by_setting = settings.map(setting => {
     rivals = candidates.map(candidate => runs.play(setting, candidate.rules))
     rivals.map(run => run_view(run, rivals, lists_every_night: settings.size == 1))
@@ -232,6 +278,8 @@ data Actual is Json { score: Int, cooperation_rate: F64?, wrongful_shunnings: In
 data Trial is Json { nights: Int, policies: List<Verdict>, actual: Actual? }
 
 fn hold(caller: SignedIn<Text>, request: Request, new: NewTrial) -> Trial {
+  claim before candidates_for(_, asked, viewer) { asked == new.policies and viewer == caller.id }
+
   // It reads all that the trial needs at once, so a night that falls meanwhile makes no difference.
   (Plan { settings, actual }, candidates) = database.read(
     request,
