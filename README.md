@@ -107,9 +107,19 @@ api /trials --json '{"policies": '"$policies"', "seeds": [1, 2, 3, 4], "nights":
 
 # On a town's past: what if Elm had changed its rules from night 4?
 api /trials --json '{"policies": '"$policies"', "town": "'$town'", "from_night": 4}'
+
+# By naming a town: do Elm's latest rules beat having none?
+api /trials --json '{"policies": [{"name": "Elm", "rules_of": "'$town'"}, {"name": "none", "rules": []}],
+  "seeds": [1, 2, 3, 4]}'
 ```
 
-It takes 1 to 12 `policies`, each with a `name` and `rules` as a town has, and either `seeds` or `town`.
+It takes 1 to 12 `policies`, and either `seeds` or `town`. Each policy has a `name`, and either `rules`
+as a town has, or `rules_of`, which is the id of any town in any tournament.
+
+With `rules_of`, a policy takes the last rules that the town's page shows you, and nothing else of that
+town. For your own town, those are the last that you wrote. **For a rival's, they're the rules of the
+last night that it played,** since its coming rules are secret. If it has played none, the answer is 409
+`not_played`. An unknown town gets 404.
 
 | Field | Meaning |
 |-|-|
@@ -124,6 +134,7 @@ in the order of the seeds, `mean_score`, `lowest_score`, `highest_score`, and `w
 runs of rank 1. A run has its `score`, `cooperation_rate` and `wrongful_shunnings` from night 1 on, and
 its `rank` among the policies on the same luck. Its `nights` are as `GET /towns/:id/nights` gives them,
 but with several seeds only the last is listed. On a town's past, `actual` has the town's real figures.
+A policy that named a town also has the `rules` that it took, ready for `PUT /towns/:id/rules`.
 
 You may have one trial at a time, and get 429 `trial_running` for another. The slowest takes about 2.5
 seconds of one core, and 0.6 on a town's past. Trials share the machine's cores, so it takes longer if
@@ -162,7 +173,7 @@ more players hold one at once than there are cores. One that hasn't finished in 
 - A scoreboard has every town that it's given, and marks one as `yours` just if the player that it's
   built for governs it. That each route builds it for its caller is only tested.
 
-**Proved,** of trials. These stop at the functions that read a town's past and play the runs:
+**Proved,** of trials. These stop at the functions that read a town's past or rules, and play the runs:
 - A run starts as a new town does, and plays each of its nights once, in order, from where the last
   left it. It does so by the function that plays real nights, with the schedule drawn from its seed and
   the night's number, and draws none for a later night. Its counts are the sums of those nights'.
@@ -171,6 +182,11 @@ more players hold one at once than there are cores. One that hasn't finished in 
 - A town's past has its tournament's seed, and as many nights as it has played. Nights before
   `from_night` have the rules that were in force, and every visitor is one who was sent to that town
   for that night. It's refused just if the town is unknown or `from_night` hasn't been played.
+- A policy that names a town takes the rules for its next night if the caller governs it, and otherwise
+  those of the last night that it played. Nobody else's coming rules are taken. It's refused just if the
+  town is unknown, or is someone else's and has played no night. A written policy keeps its own rules.
+- Just the policies that named a town have `rules` in the reply, and their runs' scores and wrongful
+  shunnings are those that the listed rules give.
 - The route is a read, and the compiler checks that a read saves nothing.
 
 The proofs cover calls that return, so they don't rule out a panic.
@@ -181,9 +197,9 @@ nights, only rivals send visitors, and players stay within their limits.
 
 **Only tested:**
 - That no other reply gives away coming rules, a coming visitor's script or a drawn seed. Before the
-  first night, outsiders try every route but trials in two worlds that differ in the secret. Between
-  nights, a fixed list of pages, trials and refusals is compared, and searched for the seed's digits.
-  Nothing checks timing.
+  first night, outsiders try every route but trials in two worlds that differ in the secret, and
+  a trial that names the town is compared across rewrites. Between nights, a fixed list of pages, trials
+  and refusals is compared, and searched for the seed's digits. Nothing checks timing.
 - That all 128 bits of a drawn seed are the system's random ones, and that each changes the meetings.
   A text seed reaches a night only through an HMAC-SHA-256 of the night's number, which is tested
   against Python's. That played nights are no help in finding the seed, or a later night, rests on the
@@ -196,6 +212,7 @@ nights, only rivals send visitors, and players stay within their limits.
   each route.
 - That a trial's reply is what a real town gets, with none of its visitors left out. Tests compare the
   two on generated rules, rewrites and visitors. A trial's ranks, means and limits are only tested too.
+- That the rest of a reply is the same whether a policy names a town or has its rules written out.
 - That the slowest trial answers within 10 seconds, that nothing waits for it, and that a player has
   one at a time. test/trials.stet tries those on the built server.
 - That crashes and disk faults leave no trace in any score or history.
