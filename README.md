@@ -150,15 +150,16 @@ more players hold one at once than there are cores. One that hasn't finished in 
   unless it's reported.
 - A meeting carries the standings that were on the board just before it. A report is recorded on both
   its sides, with those same standings.
-- Residents never go by another's true strategy. Whether they help or report, what they remember and
-  the strategy that they wake with all follow from their own mind, the standings, the meetings, what
-  was earned and the schedule. They act as the table of strategies says, and visitors as their scripts do.
-- The town has exactly the meetings, misunderstandings and watches of its schedule, apart from those
-  of empty beds, and its whim. Every change of strategy is recorded.
+- The town has exactly the night's luck, which is called its schedule: who meets whom, what's misread,
+  who watches whom, and the whim. Only what involves an empty bed is skipped.
+- Residents never go by another's true strategy. They help and report as the table of strategies says,
+  and visitors follow their scripts. What a resident remembers, and whom they copy, follow from their
+  own mind, the standings, the meetings, the earnings and the schedule. Every change of strategy is
+  recorded.
 - A penalty is deserved, and a shunning is wrongful, just when NOTES.md says. The night's counts of
-  meetings, helps and wrongful shunnings are those in its records.
+  meetings, helps and wrongful shunnings between residents are those in its records.
 
-**Proved,** of the server. These take the store's word for its tables:
+**Proved,** of the server, if its storage gives back what was saved:
 - Each town that plays a night is given the same schedule, drawn from the seed and the night's number
   alone. It plays by the last rules that were written for that night or an earlier one, and after the
   first night it starts from its saved people and marks. The records, people and counts that are saved
@@ -166,28 +167,34 @@ more players hold one at once than there are cores. One that hasn't finished in 
 - No route or job can change a tournament's terms, give a town to another player or tournament, take
   back a night that's been played, or change its records or visitors. Only a governor writes a town's
   rules, and only for nights to come. These are also checked on every save.
-- A town's page shows others no policy that's still to come. Until the end, a drawn seed makes no
-  difference to how a tournament is shown. Both proofs stop at the function that builds that reply.
+- A town's page shows others no policy that's still to come.
+- Until the end, a secret seed makes no difference to how a tournament is shown. That a drawn seed is
+  marked as secret in the first place is only tested.
 - No route or job can save a new tournament whose secret seed is a number, or a new name for a town or
   a tournament that holds a control character. These are also checked on every save.
-- A scoreboard has every town that it's given, and marks one as `yours` just if the player that it's
-  built for governs it. That each route builds it for its caller is only tested.
+- A scoreboard marks a town as `yours` just if you govern it, and drops none of the towns that were
+  found for it.
 
-**Proved,** of trials. These stop at the functions that read a town's past or rules, and play the runs:
+The proofs of those pages and scoreboards cover how each is built. That a route builds it for the
+player who asked, from the right towns, and sends it unchanged, is only tested.
+
+**Proved,** of each step of a trial: reading a town's past, taking a town's rules, and playing the runs.
+That the steps are given the seeds, nights, visitors and policies that you asked for, and that the
+reply is what they return, is only tested.
 - A run starts as a new town does, and plays each of its nights once, in order, from where the last
-  left it. It does so by the function that plays real nights, with the schedule drawn from its seed and
-  the night's number, and draws none for a later night. Its counts are the sums of those nights'.
+  left it. Each is played as a real night is, with the schedule for its seed and that night, and no
+  later night's is drawn. The run's counts are the sums of its nights'.
 - A run's score and wrongful shunnings follow from its own rules, luck and visitors, whatever else is
   in the trial.
 - A town's past has its tournament's seed, and as many nights as it has played. Nights before
   `from_night` have the rules that were in force, and every visitor is one who was sent to that town
-  for that night. It's refused just if the town is unknown or `from_night` hasn't been played.
-- A policy that names a town takes the rules for its next night if the caller governs it, and otherwise
-  those of the last night that it played. Nobody else's coming rules are taken. It's refused just if the
-  town is unknown, or is someone else's and has played no night. A written policy keeps its own rules.
-- Just the policies that named a town have `rules` in the reply, and their runs' scores and wrongful
-  shunnings are those that the listed rules give.
-- The route is a read, and the compiler checks that a read saves nothing.
+  for that night. A past is refused just if the town is unknown or `from_night` hasn't been played.
+- Naming your own town takes the rules for its next night. Naming a rival's takes those of the last
+  night that it played, and never its coming ones. `rules_of` is refused just if the town is unknown,
+  or is a rival's and has played no night. A written policy keeps its own rules.
+- Just the policies that named a town list their `rules`, and those are the rules that gave their runs'
+  scores and wrongful shunnings.
+- A trial saves nothing.
 
 The proofs cover calls that return, so they don't rule out a panic.
 
