@@ -310,6 +310,64 @@ test "whatever fails, each night is played once, and missed nights are made up" 
   })
 }
 
+// Ann governs Elm, which has the sample rules, and Bob governs Oak, which has the harshest.
+data Cup { ann: TestClient, path: Text, elm: Text, oak: Text }
+
+// Starts a tournament of five nights, with the seed 7.
+fn start_cup(night_seconds: Int) -> Cup {
+  (ann, bob) = (sign_up("ann"), sign_up("bob"))
+  path = host(ann, 5, night_seconds)
+  (elm, oak) = (found(ann, path, fair), found(bob, path, harshest))
+  expect ann.post("{path}/start", "").status() == 200
+  Cup { ann, path, elm, oak }
+}
+
+fn Cup.nights_played(self) -> Int { @ann.get(@path).int_at("nights_played") }
+fn Cup.scores(self) -> List<Int> { [@elm, @oak].map(town => totals_of(@ann, town).score) }
+
+fn Cup.next_night_at(self) -> Moment {
+  json.decode<Moment>(@ann.get(@path).json_at("next_night_at"))
+}
+
+fn wait_until(time: Moment) { wait(time - Clock.now()) }
+
+test "after an outage only one night is played, and its governors have time to answer it" {
+  with_server(() => {
+    cup = start_cup(night_seconds: 4)
+    wait(4100ms)
+    expect cup.nights_played() == 1
+    kill()
+    wait(30s)
+    back_at = Clock.now()
+    start([])
+    wait(1s)
+
+    expect cup.nights_played() == 2 and cup.scores() == [295, 187]
+    expect back_at <= cup.next_night_at() - 4s < back_at + 100ms
+    expect rewrite(cup.ann, cup.elm, "[]").int_at("from_night") == 3
+    wait(12s)
+    expect cup.nights_played() == 5 and cup.scores() == [854, 350]
+  })
+}
+
+test "a night that's a little late keeps the timetable, and one that's over half late moves it" {
+  (back_after, next_after) = each((80s, 120s), (100s, 160s))
+  with_server(() => {
+    cup = start_cup(night_seconds: 60)
+    noon = cup.next_night_at() - 60s
+    wait_until(noon + 50s)
+    kill()
+    wait_until(noon + back_after)
+    start([])
+    wait(100ms)
+
+    expect cup.nights_played() == 1
+    expect next_after <= cup.next_night_at() - noon < next_after + 100ms
+    wait(5m)
+    expect cup.nights_played() == 5 and cup.scores() == [793, 350]
+  })
+}
+
 const liar = `{"moves":["help","refuse"],"reports":"everyone"}`
 
 fn visit(player: TestClient, town: Str) -> Reply { player.post("{town}/visitors", liar) }
