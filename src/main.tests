@@ -4,7 +4,9 @@ import json { Json }
 import tasks
 import server/access_test { Customer }
 import server/request_search
-import server/scenarios { Reply, TestClient, anonymous, as_user, kill, start, wait }
+import server/scenarios {
+  Reply, TestClient, anonymous, as_user, kill, main_host, move_clock, set_disk_fault, start, wait,
+}
 import server/two_worlds
 import ./policy { Rule }
 import ./schedule
@@ -364,6 +366,62 @@ test "a night that's a little late keeps the timetable, and one that's over half
     expect cup.nights_played() == 1
     expect next_after <= cup.next_night_at() - noon < next_after + 100ms
     wait(5m)
+    expect cup.nights_played() == 5 and cup.scores() == [793, 350]
+  })
+}
+
+type Mishap = outage | full_disk | frozen_machine | clock_jump
+type TenthsOfSeconds = Int where 1 <= it <= 120
+
+// What keeps a night from being played, and for how long after it's due.
+data Delay { mishap: Mishap, tenths: TenthsOfSeconds }
+
+fn hold_up(mishap: Mishap, until: Moment) {
+  match mishap {
+    :outage => {
+      kill()
+      wait_until(until)
+      start([])
+    }
+    :full_disk => {
+      set_disk_fault(:full)
+      wait_until(until)
+      set_disk_fault(:ok)
+    }
+    :frozen_machine => {
+      main_host().pause(until - Clock.now())
+      wait_until(until)
+    }
+    :clock_jump => move_clock(until - Clock.now())
+  }
+}
+
+test "whatever holds up a night, and for however long, there's time to answer it" (
+  delays: [Delay; 4],
+) {
+  set_time_limit(5m)
+  with_server(() => {
+    cup = start_cup(night_seconds: 4)
+    for played, delay in delays {
+      due = cup.next_night_at()
+      freed_at = due + 100ms * delay.tenths
+      hold_up(delay.mishap, until: freed_at)
+      while cup.nights_played() == played {
+        expect Clock.now() < freed_at + 15s
+        wait(100ms)
+      }
+
+      // The night was played at some time from `freed_at` to now.
+      next = cup.next_night_at()
+      expect cup.nights_played() == played + 1
+      if next == due + 4s {
+        expect freed_at <= due + 2s and next - Clock.now() > 1800ms
+      } else {
+        expect next - 4s > due + 2s and freed_at <= next - 4s <= Clock.now()
+      }
+    }
+
+    wait(5s)
     expect cup.nights_played() == 5 and cup.scores() == [793, 350]
   })
 }

@@ -359,6 +359,26 @@ pub State is saved_state.Stored {
 
     tx.guard_rule("nights are played in order, and in every town at once", in_step)
 
+    // Together, these two keep any two nights at least half of `night_seconds` apart.
+    time_to_answer = tournaments.all_changes(before.tournaments, (_, was, now) => {
+      (some(earlier), some(later)) = (was, now) else return true
+      :running(dusk) = later.phase else return true
+      (later.phase == earlier.phase and later.nights_played == earlier.nights_played)
+        or dusk - tx.now >= Duration.from_ms(later.terms.night_seconds * 500)
+    })
+
+    kept_time_to_answer =
+      tx.keeps_rule("the next night is set at least half a night ahead", time_to_answer)
+    proved require kept_time_to_answer
+
+    never_early = tournaments.all_changes(before.tournaments, (_, was, now) => {
+      (some(earlier), some(later)) = (was, now) else return true
+      :running(dusk) = earlier.phase else return true
+      later.nights_played == earlier.nights_played or tx.now >= dusk
+    })
+
+    tx.guard_rule("no night is played before its time", never_early)
+
     past_is_fixed = chronicles.all_changes(
       before.chronicles,
       ((id, night), _, _) => is_night_played(before, after, id, night),

@@ -24,8 +24,10 @@ fn sample() -> State {
   state
 }
 
+const present = Moment.epoch()
+
 fn is_allowed(before: State, user_id: Str, make_edit: fn(edit State)) -> Bool {
-  var after = copy before, tx = saved_state.fake_tx(user_id, Moment.epoch())
+  var after = copy before, tx = saved_state.fake_tx(user_id, present)
   make_edit(edit after)
   saved_state.run_rules(before, after, edit tx)
   tx.broken_rule is none
@@ -118,7 +120,7 @@ test "nights are played in order, and in every town at once" {
   })
 }
 
-const running: Phase = :running(Moment.epoch())
+const running: Phase = :running(present + 1s)
 
 fn set_phase(edit state: State, phase: Phase) {
   _ = state.tournaments.update("cup", cup => { cup.phase = phase })
@@ -133,7 +135,7 @@ test "a tournament is started once, by its host, and ends with its last night" {
 
   var before = sample()
   (night, phase) = (each(2, 3), each(Phase.open, running, :finished))
-  set_phase(edit before, running)
+  set_phase(edit before, :running(present))
   set_nights_played(edit before, night - 1)
   expect (phase == if night == 3 { :finished } else { running })
     == is_allowed(before, "", state => {
@@ -141,6 +143,21 @@ test "a tournament is started once, by its host, and ends with its last night" {
       add_night(edit state, "elm", night)
       set_phase(edit state, phase)
     })
+}
+
+test "no night is played before its time, and the next is set at least half a night ahead" {
+  var before = sample()
+  (due_in, next_in) = (each(-1h, 0s, 1ms), each(-1s, 0s, 499ms, 500ms, 1s))
+  set_phase(edit before, :running(present + due_in))
+  expect (due_in <= 0s and next_in >= 500ms) == is_allowed(before, "", state => {
+    set_nights_played(edit state, 1)
+    add_night(edit state, "elm", 1)
+    set_phase(edit state, :running(present + next_in))
+  })
+
+  // Nor can a night be brought forward without playing one.
+  expect (next_in == due_in or next_in >= 500ms)
+    == is_allowed(before, "ann", state => set_phase(edit state, :running(present + next_in)))
 }
 
 fn set_helps(edit state: State, helps: Int) {
