@@ -30,6 +30,8 @@
     still to come. Only a town's governor, who can already read its coming rules, may try them.
 14. A policy that names a town gets exactly the runs that it would get if I wrote out the `rules` in
     its reply.
+15. Two nights of a tournament are never played less than half of `night_seconds` apart, by the
+    server's clock.
 
 ## Other rules
 - Players are trusted colleagues, so sign-up is open, and limits are for each account alone.
@@ -50,7 +52,8 @@
   script until their night has been played.
 - A seed that the host chose is shown to everyone. One that was drawn is secret from the host too.
 - A text and a number are different seeds, even `"00000000000000000000000000000007"` and 7.
-- Nights that are missed while the server is down are played as soon as it's back.
+- A night's time is when the server begins to play it, so the time that it takes to save comes out of
+  the wait for the next.
 - Every town starts with the same 12 discerners, 4 helpers, 4 opportunists and 4 freeloaders.
 - A resident remembers how each person last seemed to treat them, until the end of the next night.
 - A watcher keeps their own strategy if it explains what they saw as well as any. Other ties go to

@@ -49,6 +49,12 @@ or U+007F to U+009F. One that was stored before those were refused is shown as i
 Tournaments, your towns and a resident's history come in pages. Set `?limit=`, and pass a reply's `next`
 as `?from=`.
 
+### Late nights
+Nights fall `night_seconds` apart, and `next_night_at` says when the next is due. One that's overdue, as
+after an outage, is played as soon as it can be. If that's more than half of `night_seconds` late, the
+next falls `night_seconds` after it was played, so that you have time to answer it. Otherwise the
+timetable stays. No night is skipped, and each has the luck that it would have had.
+
 ### Seeds
 All of a tournament's luck follows from its seed. You may choose one, as a whole number from 0 to
 10^15 - 1 or a text of 32 lower-case hex digits, and it's shown from the start as you gave it. Otherwise
@@ -167,6 +173,8 @@ more players hold one at once than there are cores. One that hasn't finished in 
 - No route or job can change a tournament's terms, give a town to another player or tournament, take
   back a night that's been played, or change its records or visitors. Only a governor writes a town's
   rules, and only for nights to come. These are also checked on every save.
+- Whenever a running tournament's next night is given a time, that's at least half of `night_seconds`
+  away. This is also checked on every save.
 - A town's page shows others no policy that's still to come.
 - Until the end, a secret seed makes no difference to how a tournament is shown. That a drawn seed is
   marked as secret in the first place is only tested.
@@ -198,9 +206,9 @@ reply is what they return, is only tested.
 
 The proofs cover calls that return, so they don't rule out a panic.
 
-**Checked on every save,** but not proved: nights are played in order and in all towns at once, a
-tournament is started once by its host and ends with its last night, a town's score is the sum of its
-nights, only rivals send visitors, and players stay within their limits.
+**Checked on every save,** but not proved: nights are played in order, in all towns at once and never
+before their time, a tournament is started once by its host and ends with its last night, a town's score
+is the sum of its nights, only rivals send visitors, and players stay within their limits.
 
 **Only tested:**
 - That no other reply gives away coming rules, a coming visitor's script or a drawn seed. Before the
@@ -222,6 +230,7 @@ nights, only rivals send visitors, and players stay within their limits.
 - That the rest of a reply is the same whether a policy names a town or has its rules written out.
 - That the slowest trial answers within 10 seconds, that nothing waits for it, and that a player has
   one at a time. test/trials.stet tries those on the built server.
+- That an overdue night is played, and moves the timetable just if it's over half a night late.
 - That crashes and disk faults leave no trace in any score or history.
 
 slow/longest.stet plays 12 towns for 100 nights, which takes about 50 MB of memory and 130 MB of disk.

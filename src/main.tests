@@ -288,7 +288,7 @@ test "a host runs at most 5 tournaments at once" {
   })
 }
 
-test "whatever fails, each night is played once, and missed nights are made up" {
+test "whatever fails, each night is played once, and none is skipped" {
   set_time_limit(5m)
   with_server(() => {
     (ann, bo) = (sign_up("ann"), sign_up("bo"))
@@ -302,7 +302,7 @@ test "whatever fails, each night is played once, and missed nights are made up" 
     kill()
     wait(10s)
     start([])
-    wait(1s)
+    wait(3s)
 
     (expected, got) = (ann.get(calm), ann.get(stormy))
     expect got.int_at("nights_played") == 2

@@ -12,7 +12,7 @@ pub fn run_in_background(edit router: http.Router<Text>) {
 }
 
 // One change plays the night in every town, so a crash can't leave one town ahead of another.
-fn fall(edit state: State, edit _tx: Tx, id: Str) {
+fn fall(edit state: State, edit tx: Tx, id: Str) {
   // Every town is given the one schedule that the seed and the night's number lead to.
   claim before night.play(_, _, _, given) {
     (old state).tournaments.row(id) is some(due)
@@ -46,7 +46,7 @@ fn fall(edit state: State, edit _tx: Tx, id: Str) {
   }
 
   tournament.nights_played += 1
-  tournament.phase = tournament.phase_after(dusk)
+  tournament.phase = tournament.phase_after(due: dusk, now: tx.now)
   state.tournaments.put(id, tournament)
 }
 

@@ -61,10 +61,12 @@ pub type Phase = open | running(Moment) | finished
 
 pub data Tournament { terms: Terms, phase: Phase = :open, nights_played: Size = 0 }
 
-// Returns the phase that follows the start, or a night, at this time.
-pub fn Tournament.phase_after(self, time: Moment) -> Phase {
+// Returns the phase that follows the start, or a night, that was due at one time and came at
+// another. One that's over half a night late moves the timetable, so that players can answer it.
+pub fn Tournament.phase_after(self, due: Moment, now: Moment) -> Phase {
   if @nights_played == @terms.nights { return :finished }
-  :running(time + Duration.from_seconds(@terms.night_seconds))
+  interval = Duration.from_seconds(@terms.night_seconds)
+  :running(if now - due > interval / 2 { now + interval } else { due + interval })
 }
 
 pub fn Tournament.next_night(self) -> Int { @nights_played + 1 }

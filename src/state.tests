@@ -145,6 +145,11 @@ test "a tournament is started once, by its host, and ends with its last night" {
     })
 }
 
+test "a night moves the timetable only if it's more than half a night late" {
+  (late, next) = each((0ms, 1s), (500ms, 1s), (501ms, 1501ms), (24h, 24h + 1s))
+  expect hosted_by("ann").phase_after(due: present, now: present + late) == :running(present + next)
+}
+
 test "no night is played before its time, and the next is set at least half a night ahead" {
   var before = sample()
   (due_in, next_in) = (each(-1h, 0s, 1ms), each(-1s, 0s, 499ms, 500ms, 1s))

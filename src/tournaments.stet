@@ -197,7 +197,7 @@ fn start(caller: SignedIn<Text>, request: Request, id: Str) -> Response {
     if tournament.phase is not :open { fail error.conflict(code: "already_started") }
     if state.towns_in(id).is_empty() { fail error.conflict(code: "no_towns") }
 
-    tournament.phase = tournament.phase_after(tx.now)
+    tournament.phase = tournament.phase_after(due: tx.now, now: tx.now)
     state.tournaments.put(id, tournament)
     http.json_of(200, view(id, tournament, state.towns_in(id), tx.user_id))
   })
