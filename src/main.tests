@@ -6,6 +6,7 @@ import server/access_test { Customer }
 import server/request_search
 import server/scenarios {
   Reply, TestClient, anonymous, as_user, kill, main_host, move_clock, set_disk_fault, start, wait,
+  wait_for,
 }
 import server/two_worlds
 import ./policy { Rule }
@@ -423,6 +424,34 @@ test "whatever holds up a night, and for however long, there's time to answer it
 
     wait(5s)
     expect cup.nights_played() == 5 and cup.scores() == [793, 350]
+  })
+}
+
+fn health() -> Reply { anonymous().get("/healthz") }
+
+test "/healthz fails while a full disk keeps a night from falling, and recovers when it falls" {
+  with_server(() => {
+    cup = start_cup(night_seconds: 4)
+    wait(4100ms)
+    due = cup.next_night_at()
+    set_disk_fault(:full)
+    wait_until(due + 5s)
+    expect health().status() == 200
+    wait_until(due + 15s)
+    expect health().status() == 503 and cup.nights_played() == 1
+    expect not health().contains("Cup")
+      and not health().contains(cup.ann.get(cup.path).text_at("id"))
+    expect rewrite(cup.ann, cup.elm, "[]").status() == 507
+
+    set_disk_fault(:ok)
+    wait_for(1m, () => cup.nights_played() == 2)
+    wait(1s)
+    expect health().status() == 200 and cup.nights_played() == 2
+
+    // An open tournament and a finished one are never overdue.
+    _ = found(cup.ann, host(cup.ann, 1, night_seconds: 1), fair)
+    wait(1000h)
+    expect health().status() == 200 and cup.nights_played() == 5
   })
 }
 
