@@ -455,6 +455,37 @@ test "/healthz fails while a full disk keeps a night from falling, and recovers 
   })
 }
 
+type UpToTen = Int where 1 <= it <= 10
+
+test "/healthz fails just while some tournament's page has a night that's over 10 seconds overdue" (
+  night_seconds: [UpToTen; 3],
+  fills_at: UpToTen,
+) {
+  set_time_limit(5m)
+  with_server(() => {
+    ann = sign_up("ann")
+    for seconds in night_seconds {
+      cup = host(ann, 2, seconds)
+      _ = found(ann, cup, "[]")
+      expect ann.post("{cup}/start", "").status() == 200
+    }
+
+    // Nights are due at whole seconds from now, so this asks between them.
+    wait(500ms)
+    for second in 1..=45 {
+      if second == fills_at { set_disk_fault(:full, optional: true) }
+      if second == 30 { set_disk_fault(:ok) }
+      pages = json.parse(ann.get("/tournaments").body)
+      is_stuck = pages.at("tournaments").items().any(page => {
+        page.get("next_night_at") is some(time) and Clock.now() - time.decode<Moment>() > 10s
+      })
+
+      expect health().status() == if is_stuck { 503 } else { 200 }
+      wait(1s)
+    }
+  })
+}
+
 const liar = `{"moves":["help","refuse"],"reports":"everyone"}`
 
 fn visit(player: TestClient, town: Str) -> Reply { player.post("{town}/visitors", liar) }
