@@ -54,6 +54,8 @@
 - A text and a number are different seeds, even `"00000000000000000000000000000007"` and 7.
 - A night's time is when the server begins to play it, so the time that it takes to save comes out of
   the wait for the next.
+- `/healthz` may repeat an answer for a quarter of a second. It also answers 503 while the server is
+  stopping, has a blocked core or is out of memory.
 - Every town starts with the same 12 discerners, 4 helpers, 4 opportunists and 4 freeloaders.
 - A resident remembers how each person last seemed to treat them, until the end of the next night.
 - A watcher keeps their own strategy if it explains what they saw as well as any. Other ties go to

@@ -42,6 +42,7 @@ api /towns/$town/residents/Ada    # what happened to Ada, and which rules marked
 | `GET /towns/:id/nights/:night` | One night's residents, visitors and events, with the rule behind each change |
 | `GET /towns/:id/residents/:name` | One resident's history, latest night first |
 | `POST /trials` | Compares policies at once, on fresh luck or on a town's past. See [Trials](#trials) |
+| `GET /healthz` | For a monitor, and needs no token. 503 while any running tournament's next night is more than 10 seconds overdue, and otherwise 200. **It won't notice a full disk until a night is due** |
 
 A town's or a tournament's name has 1 to 60 characters, isn't blank, and can't hold U+0000 to U+001F
 or U+007F to U+009F. One that was stored before those were refused is shown as it is.
@@ -231,6 +232,7 @@ is the sum of its nights, only rivals send visitors, and players stay within the
 - That the slowest trial answers within 10 seconds, that nothing waits for it, and that a player has
   one at a time. test/trials.stet tries those on the built server.
 - That an overdue night is played, and moves the timetable just if it's over half a night late.
+- That `/healthz` answers 503 while a night is over 10 seconds overdue, and 200 once none is.
 - That crashes and disk faults leave no trace in any score or history.
 
 slow/longest.stet plays 12 towns for 100 nights, which takes about 50 MB of memory and 130 MB of disk.

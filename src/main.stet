@@ -26,7 +26,7 @@ fn add_routes(edit router: http.Router<Text>, holds_trials: Bool) {
   history.add_routes(edit router)
   if holds_trials { trials.add_routes(edit router) }
   nightfall.run_in_background(edit router)
-  router.health("/healthz", () => true)
+  router.health("/healthz", () => not nightfall.is_stuck(database.state(), Clock.now()))
 }
 
 fn sign_in(request: http.SignInRequest) -> auth.SignIn<Text> {

@@ -450,8 +450,10 @@ test "/healthz fails while a full disk keeps a night from falling, and recovers 
 
     // An open tournament and a finished one are never overdue.
     _ = found(cup.ann, host(cup.ann, 1, night_seconds: 1), fair)
+    wait(12s)
+    expect cup.nights_played() == 5
     wait(1000h)
-    expect health().status() == 200 and cup.nights_played() == 5
+    expect health().status() == 200
   })
 }
 

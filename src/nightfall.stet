@@ -11,6 +11,11 @@ pub fn run_in_background(edit router: http.Router<Text>) {
   router.background(() => jobs.when_due(database, s => s.tournaments.times(it => it.dusk), fall))
 }
 
+// Whether some tournament's next night is more than 10 seconds overdue.
+pub fn is_stuck(state: State, now: Moment) -> Bool {
+  state.tournaments.all_by(it => it.dusk.index).before(now - 10s).count() > 0
+}
+
 // One change plays the night in every town, so a crash can't leave one town ahead of another.
 fn fall(edit state: State, edit tx: Tx, id: Str) {
   // Every town is given the one schedule that the seed and the night's number lead to.
