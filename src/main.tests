@@ -1248,6 +1248,47 @@ test "a trial needs a signed-in player and values in range" {
   })
 }
 
+const null_lasts = `[{"when":"helped","points":1,"lasts":null}]`
+const null_reports = `{"moves":["help"],"reports":null}`
+
+test "a trial takes null for a rule's lasts and a script's reports, but not for what's required" {
+  with_server(() => {
+    (ann, seeds) = (sign_up("ann"), first_seeds(1))
+    expect trial(ann, [null_lasts], seeds).policies[0].scores() == [1511]
+    expect trial(ann, ["[]"], "{seeds},\"visitors\":[{null_reports}]").policies[0].scores()
+      == [2791]
+
+    expect bad_field(ask_trial(ann, [null_lasts.replace("1", "null")], seeds))
+      == "policies[0].rules[0].points"
+    no_moves = null_reports.replace(`["help"]`, "null")
+    expect bad_field(ask_trial(ann, ["[]"], "{seeds},\"visitors\":[{no_moves}]"))
+      == "visitors[0].moves"
+  })
+}
+
+test "real tournaments, towns and visitors take null for what may be left out" {
+  with_server(() => {
+    (ann, bob) = (sign_up("ann"), sign_up("bob"))
+    made = ann.post("/tournaments", `{"name":"c","nights":null,"night_seconds":null,"seed":null}`)
+    expect made.status() == 201 and not made.contains("seed")
+    expect made.int_at("nights") == 30 and made.int_at("night_seconds") == 86_400
+
+    cup = "/tournaments/{made.text_at("id")}"
+    founded = try_to_found(ann, cup, null_lasts)
+    expect founded.status() == 201 and founded.int_at("policies.0.rules.0.lasts") == 3
+    elm = "/towns/{founded.text_at("id")}"
+    rewritten = rewrite(ann, elm, null_lasts)
+    expect rewritten.status() == 200 and rewritten.int_at("rules.0.lasts") == 3
+
+    _ = found(bob, cup, "[]")
+    expect bob.post("{elm}/visitors", null_reports).status() == 201
+    begin(ann, cup)
+    wait(24h)
+    expect ann.get("{elm}/nights/1").text_at("visitors.0.script.reports") == "nobody"
+    expect not events_of(ann, elm, 1).any(it => it.who == "Visitor-1" and it.kind == "made_report")
+  })
+}
+
 // The fields that ask for a trial on a town's past.
 fn past_of(town: Str, from_night: Int? = none) -> Text {
   field = "\"town\":\"{town.trim_prefix("/towns/")}\""
