@@ -1373,6 +1373,70 @@ test "a trial on a running town with a secret seed shows nothing that's still to
   })
 }
 
+// The path to each field, at any depth.
+fn fields_in(node: json.Node) -> List<List<Text>> {
+  var paths = List<List<Text>>()
+  for member in node.as_object() else json.no_members {
+    paths.push([member.name])
+    for rest in fields_in(member.value) { paths.push([Text(member.name)] + rest) }
+  }
+
+  for i, item in (node.as_list() else json.no_items).list() {
+    for rest in fields_in(item) { paths.push(["{i}"] + rest) }
+  }
+
+  paths
+}
+
+// A reply, apart from its new ids and the wording of a refusal.
+fn gist(reply: Reply) -> (Int, Text) {
+  var body = json.parse(reply.body).tree()
+  for name in ["id", "tournament", "message", "problems"] { _ = body.remove(name) }
+  (reply.status(), body.json())
+}
+
+fn expect_null_means_left_out(body: Str, send: fn(Str) -> Reply) {
+  expect send(body).status() is 200 | 201
+  whole = json.parse(body).tree()
+  for steps in fields_in(whole.root()) {
+    path = steps.map(step => step[..])
+    var with_null = copy whole, without = copy whole
+    expect with_null.put_at(path, :null) and without.remove_at(path) is not none
+    expect gist(send(with_null.json())) == gist(send(without.json()))
+  }
+}
+
+test "in any body, any field that's null gets the answer that it would if it were left out" (
+  rule: Rule,
+  script: Script,
+) {
+  set_time_limit(5m)
+  with_server(() => {
+    (ann, bob) = (sign_up("ann"), sign_up("bob"))
+    (rules, visitor) = ("\"rules\":[{json.encode(rule)}]", json.encode(script))
+    cup = host(ann, 2)
+    elm = found(ann, cup, fair)
+    begin(ann, cup)
+    wait(1h)
+
+    terms = `{"name":"Cup","nights":2,"night_seconds":5,"seed":7}`
+    town = "\{\"name\":\"Elm\",{rules}}"
+    expect_null_means_left_out(terms, body => ann.post("/tournaments", body))
+    expect_null_means_left_out(town, body => ann.post("{host(ann, 1)}/towns", body))
+    expect_null_means_left_out("\{{rules}}", body => ann.put("{elm}/rules", body))
+    expect_null_means_left_out(visitor, body => {
+      fresh = host(ann, 1)
+      _ = found(bob, fresh, "[]")
+      bob.post("{found(ann, fresh, "[]")}/visitors", body)
+    })
+
+    policies = "\"policies\":[{town},\{\"name\":\"Mine\",{rules_field(elm)}}]"
+    for rest in ["\"nights\":1,\"seeds\":[7],\"visitors\":[{visitor}]", past_of(elm, 1)] {
+      expect_null_means_left_out("\{{policies},{rest}}", body => ann.post("/trials", body))
+    }
+  })
+}
+
 test "a trial is on either seeds or a town, and takes only the fields that go with that" {
   with_server(() => {
     ann = sign_up("ann")
