@@ -71,7 +71,7 @@
   is refused because others are holding one.
 - A player who hangs up ends their trial, and may start another at once.
 - A trial that would get 400, 404 or 409 gets that, and not 429, while the player has another running.
-- In a trial, a field that's `null` counts as left out. An empty `visitors` beside `town` is refused.
+- In a trial, an empty `visitors` beside `town` is refused.
 - A trial's policies may share a name. Any `from_night` that's too high gets 409, even one over 100.
 - A trial's other refusals come before a 404 or 409 for `rules_of`, apart from 429. An unknown
   `rules_of` gets 404 even if another policy names a town whose rules are still secret.

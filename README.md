@@ -47,6 +47,9 @@ api /towns/$town/residents/Ada    # what happened to Ada, and which rules marked
 A town's or a tournament's name has 1 to 60 characters, isn't blank, and can't hold U+0000 to U+001F
 or U+007F to U+009F. One that was stored before those were refused is shown as it is.
 
+In a body about tournaments, towns, visitors or trials, a field that may be left out may be `null`, and
+means the same. A required one that's `null` gets 400, with its `field`.
+
 Tournaments, your towns and a resident's history come in pages. Set `?limit=`, and pass a reply's `next`
 as `?from=`.
 
@@ -233,6 +236,7 @@ is the sum of its nights, only rivals send visitors, and players stay within the
   one at a time. test/trials.stet tries those on the built server.
 - That an overdue night is played, and moves the timetable just if it's over half a night late.
 - That `/healthz` answers 503 while a night is over 10 seconds overdue, and 200 once none is.
+- That a field that's `null` gets the same answer as one that's left out.
 - That crashes and disk faults leave no trace in any score or history.
 
 slow/longest.stet plays 12 towns for 100 nights, which takes about 50 MB of memory and 130 MB of disk.

@@ -3,6 +3,7 @@ import json { Json }
 
 pub const max_rules = 20
 pub const longest_mark = 14
+const usual_mark = 3
 
 // A report is two acts, since the rules may mark both sides of it.
 pub type Deed = helped | refused | made_report | was_reported
@@ -27,10 +28,43 @@ pub type Points = Int where -10 <= it <= 10
 pub type Lifetime = Int where 1 <= it <= longest_mark
 
 // A name that's left out matches either. A rule of 0 points excuses an act from the later rules.
-pub data Rule { when: Deed, own: Repute?, other: Repute?, points: Points, lasts: Lifetime = 3 }
+pub data Rule {
+  when: Deed,
+  own: Repute?,
+  other: Repute?,
+  points: Points,
+  lasts: Lifetime = usual_mark,
+}
+
 pub Rule is Json
 
 pub type Rules = List<Rule> where it.size <= max_rules
+
+// A rule as a request gives it. A field with a default would refuse null, so `lasts` is optional.
+pub data NewRule is Json {
+  when: Deed,
+  own: Repute?,
+  other: Repute?,
+  points: Points,
+  lasts: Lifetime?,
+}
+
+pub type NewRules = List<NewRule> where it.size <= max_rules
+
+// Whether these are the rules that were sent, with a lifetime of 3 for each that gave none.
+pub spec fn are_as_sent(rules: Rules, sent: NewRules) -> Bool {
+  rules.size == sent.size and every at, rule in rules {
+    (rule.when, rule.own, rule.other) == (sent[at].when, sent[at].own, sent[at].other)
+      and rule.points == sent[at].points
+      and rule.lasts == (sent[at].lasts else 3)
+  }
+}
+
+pub fn with_defaults(sent: NewRules) -> Rules {
+  sent.map((NewRule { when, own, other, points, lasts }) => {
+    Rule { when, own, other, points, lasts: lasts else usual_mark }
+  })
+}
 
 // A town has at most one policy that starts on each night, so `from_night` names it.
 pub data Policy { from_night: Int, rules: Rules }

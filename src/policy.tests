@@ -15,8 +15,8 @@ test "the first rule that covers an act decides it" {
 }
 
 test "a rule that's out of range can't be read" {
-  expect json.try_decode<Rule>(`{"when":"helped","points":10,"lasts":14}`) is not none
-  expect json.try_decode<Rule>(
+  expect json.try_decode<NewRule>(`{"when":"helped","points":10,"lasts":14}`) is not none
+  expect json.try_decode<NewRule>(
     each(
       `{"when":"helped","points":11}`,
       `{"when":"helped","points":1,"lasts":0}`,

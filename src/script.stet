@@ -15,6 +15,14 @@ pub type Moves = List<Move> where 1 <= it.size <= rounds
 pub data Script { moves: Moves, reports: Reporting = :nobody }
 pub Script is Json
 
+// A script as a request gives it. A field with a default would refuse null, so `reports` is
+// optional.
+pub data NewScript is Json { moves: Moves, reports: Reporting? }
+
+pub fn NewScript.with_defaults(self) -> Script {
+  Script { moves: @moves, reports: @reports else :nobody }
+}
+
 pub fn Script.choose(self, turn: Size, asker_name: Repute) -> Choice {
   match @moves[turn % @moves.size] {
     :help => :helped

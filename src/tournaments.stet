@@ -166,8 +166,8 @@ fn list_own_towns(caller: SignedIn<Text>, request: Request, wanted: Wanted) -> O
 
 data NewTournament is Json {
   name: NewName,
-  nights: NightCount = 30,
-  night_seconds: NightSeconds = 86_400,
+  nights: NightCount?,
+  night_seconds: NightSeconds?,
   seed: Seed?,
 }
 
@@ -177,8 +177,8 @@ fn create(caller: SignedIn<Text>, request: Request, new: NewTournament) -> Respo
     terms = Terms {
       host: tx.user_id,
       name: new.name,
-      nights: new.nights,
-      night_seconds: new.night_seconds,
+      nights: new.nights else 30,
+      night_seconds: new.night_seconds else 86_400,
       seed,
       is_seed_chosen: new.seed is not none,
     }

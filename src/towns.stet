@@ -3,7 +3,7 @@ import error
 import json { Json }
 import server/http { Created, Reply, Request, Response, SignedIn }
 import server/verbs { Verbs }
-import ./policy { Rule, Rules }
+import ./policy { NewRules, Rule }
 import ./state { database, Lawbook, NewName, State, Town }
 
 pub fn add_routes(edit router: http.Router<Text>) {
@@ -43,9 +43,10 @@ fn show(caller: SignedIn<Text>, request: Request, id: Str) -> TownView {
   database.read(request, state => view(state, id, caller.id))
 }
 
-data NewTown is Json { name: NewName, rules: Rules }
+data NewTown is Json { name: NewName, rules: NewRules }
 
 fn found(caller: SignedIn<Text>, request: Request, id: Str, new: NewTown) -> Response {
+  rules = policy.with_defaults(new.rules)
   database.write(request, caller, (state, tx) => {
     tournament = error.found(state.tournaments.get(id))
     if tournament.phase is not :open { fail error.conflict(code: "already_started") }
@@ -53,14 +54,15 @@ fn found(caller: SignedIn<Text>, request: Request, id: Str, new: NewTown) -> Res
 
     town_id = tx.new_id()
     state.towns.insert(town_id, Town { tournament: id, governor: tx.user_id, name: new.name })
-    state.lawbooks.put((town_id, tournament.next_night()), Lawbook { rules: new.rules })
+    state.lawbooks.put((town_id, tournament.next_night()), Lawbook { rules })
     Created(view(state, town_id, tx.user_id)).respond()
   })
 }
 
-data NewRules is Json { rules: Rules }
+data Rewrite is Json { rules: NewRules }
 
-fn rewrite_rules(caller: SignedIn<Text>, request: Request, id: Str, new: NewRules) -> Response {
+fn rewrite_rules(caller: SignedIn<Text>, request: Request, id: Str, new: Rewrite) -> Response {
+  rules = policy.with_defaults(new.rules)
   database.write(request, caller, (state, tx) => {
     town = error.found(state.towns.get(id))
     if town.governor != tx.user_id { fail error.forbidden(code: "not_governor") }
@@ -69,7 +71,7 @@ fn rewrite_rules(caller: SignedIn<Text>, request: Request, id: Str, new: NewRule
     if tournament.phase is :finished { fail error.conflict(code: "finished") }
 
     from_night = tournament.next_night()
-    state.lawbooks.put((id, from_night), Lawbook { rules: new.rules })
-    http.json_of(200, PolicyView { from_night, rules: new.rules })
+    state.lawbooks.put((id, from_night), Lawbook { rules })
+    http.json_of(200, PolicyView { from_night, rules })
   })
 }

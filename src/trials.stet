@@ -6,9 +6,9 @@ import server/slots
 import server/verbs { Verbs }
 import ./history { Overview }
 import ./night
-import ./policy { Policy, Rules }
+import ./policy { are_as_sent, NewRules, Policy, Rules, with_defaults }
 import ./runs { Run, Setting }
-import ./script { Script }
+import ./script { NewScript }
 import ./seats { beds }
 import ./seeds { Seed }
 import ./state { database, NewName, NightCount, State }
@@ -28,11 +28,11 @@ pub fn add_routes(edit router: http.Router<Text>) {
   router.with(http.Options { cpu: 30s }, group => group.read("POST /trials", hold))
 }
 
-data NewPolicy is Json { name: NewName, rules: Rules?, rules_of: Text? }
+data NewPolicy is Json { name: NewName, rules: NewRules?, rules_of: Text? }
   where (rules is none) != (rules_of is none), "takes exactly one of rules and rules_of"
 
 type NewPolicies = List<NewPolicy> where 1 <= it.size <= max_policies
-type Visitors = List<Script> where it.size <= beds
+type Visitors = List<NewScript> where it.size <= beds
 
 type Seeds = List<Seed>
   where 1 <= it.size <= max_seeds and Set.of(it).size == it.size,
@@ -76,7 +76,7 @@ fn on_fresh_luck(policies: Size, listed: Seeds, nights: NightCount, visitors: Vi
     fail error.bad_request("Policies times seeds times nights may be 6,000 at most.")
   }
 
-  guests = List.filled(nights, night.in_beds(visitors))
+  guests = List.filled(nights, night.in_beds(visitors.map(visitor => visitor.with_defaults())))
   Plan { settings: listed.map(seed => Setting { seed, guests }) }
 }
 
@@ -168,7 +168,7 @@ data Candidate { name: Text, rules: Rules, is_borrowed: Bool }
 fn candidate_for(state: State, policy: NewPolicy, viewer: Str) -> Candidate {
   rules = match policy.rules_of {
     some(id) => latest_rules(state, id, viewer)
-    none => policy.rules else panic("a policy has rules or names a town")
+    none => with_defaults(policy.rules else panic("a policy has rules or names a town"))
   }
 
   Candidate { name: policy.name, rules, is_borrowed: policy.rules_of is not none }
@@ -188,7 +188,8 @@ fn candidates_for(state: State, policies: [NewPolicy], viewer: Str) -> List<Cand
     result.size == policies.size and every at, one in result {
       one.name == policies[at].name and match policies[at].rules_of {
         some(id) => one.is_borrowed and are_latest(state, id, viewer, one.rules)
-        none => not one.is_borrowed and policies[at].rules == some(one.rules)
+        none =>
+          not one.is_borrowed and policies[at].rules is some(sent) and are_as_sent(one.rules, sent)
       }
     }
   }

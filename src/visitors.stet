@@ -3,7 +3,7 @@ import error
 import json { Json }
 import server/http { Created, Reply, Request, Response, SignedIn }
 import server/verbs { Verbs }
-import ./script { Script }
+import ./script { NewScript }
 import ./seats { beds }
 import ./state { database, max_visitors_sent, Visit }
 
@@ -11,7 +11,7 @@ pub fn add_routes(edit router: http.Router<Text>) { router.write("POST /towns/:i
 
 data Booking is Json { night: Int, visitors_left: Int }
 
-fn send(caller: SignedIn<Text>, request: Request, id: Str, script: Script) -> Response {
+fn send(caller: SignedIn<Text>, request: Request, id: Str, new: NewScript) -> Response {
   database.write(request, caller, (state, tx) => {
     town = error.found(state.towns.get(id))
     (sender, _) =
@@ -28,7 +28,7 @@ fn send(caller: SignedIn<Text>, request: Request, id: Str, script: Script) -> Re
     if sent >= max_visitors_sent { fail error.conflict(code: "no_visitors_left") }
     if booked.size >= beds { fail error.conflict(code: "inn_full") }
 
-    state.visits.insert((id, night, booked.size), Visit { sender, script })
+    state.visits.insert((id, night, booked.size), Visit { sender, script: new.with_defaults() })
     Created(Booking { night, visitors_left: max_visitors_sent - sent - 1 }).respond()
   })
 }
