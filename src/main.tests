@@ -1212,6 +1212,37 @@ fn bad_field(reply: Reply) -> Text {
   reply.text_at("field")
 }
 
+// Tries a name as `try_name` does, and then for a trial's first policy.
+fn try_name_everywhere(player: TestClient, cup: Str, name: Str) -> List<Reply> {
+  policies = "[\{\"name\":{name},\"rules\":[]}]"
+  try_name(player, cup, name)
+    + [player.post("/trials", "\{\"policies\":{policies},\"nights\":1,\"seeds\":[7]}")]
+}
+
+test "a new name can't reverse or break the line that it's shown on" {
+  with_server(() => {
+    ann = sign_up("ann")
+    cup = host(ann, 3)
+    before = ann.get("/tournaments").body
+    for name in [
+      `"Elm\u202ekaO"`,
+      `"Elm\u2028Oak"`,
+      `"a\u2029"`,
+      `"a\u202a"`,
+      `"a\u2066"`,
+      `"a\u2069"`,
+    ] {
+      expect try_name_everywhere(ann, cup, name).map(refusal => bad_field(refusal))
+        == ["name", "name", "policies[0].name"]
+    }
+
+    expect ann.get("/tournaments").body == before
+    for name in [`"Élm 🌳"`, `"a\u200db"`, `"a\u200f"`, `"a\u2027"`, `"a\u202fb"`] {
+      expect try_name_everywhere(ann, host(ann, 3), name).map(it => it.status()) == [201, 201, 200]
+    }
+  })
+}
+
 test "a trial needs a signed-in player and values in range" {
   with_server(() => {
     ann = sign_up("ann")
