@@ -169,12 +169,14 @@ test "a new town or tournament can't have a control character in its name" {
   })
 }
 
-test "a name is refused for just the characters up to U+001F, and from U+007F to U+009F" {
+test "a name is refused for just the control characters, U+2028 to U+202E and U+2066 to U+2069" {
   with_server(() => {
     ann = sign_up("ann")
     var cup = host(ann, 3)
-    for code in List.filled_by(0xa2, i => i) + [0xad, 0x200d, 0x2028, 0x202e] {
-      is_control = code <= 0x1f or 0x7f <= code <= 0x9f
+    for code in List.filled_by(0xa2, i => i)
+        + [0xad, 0x200d]
+        + List.filled_by(0x50, i => 0x2020 + i) {
+      is_control = code is 0..=0x1f | 0x7f..=0x9f | 0x2028..=0x202e | 0x2066..=0x2069
       replies = try_name(ann, cup, "\"a\\u{code.hex(4)}\"")
       expect replies.all(reply => reply.status() == if is_control { 400 } else { 201 })
       if not is_control { cup = "/tournaments/{replies[0].text_at("id")}" }

@@ -17,6 +17,19 @@ pub const max_visitors_sent = 3  // by one player, for one night of a tournament
 pub type Name = Text where 1 <= it.char_count() <= 60 and not it.is_blank()
 pub type NewName = Name where not it.has_controls(), "can't hold control characters"
 
+// Whether a name has no control character, and nothing that reverses a line or starts a new one.
+fn is_printable(name: Str) -> Bool {
+  claim result == every code in utf8_chars(name) {
+    not (code <= 0x1f
+      or 0x7f <= code <= 0x9f
+      or 0x2028 <= code <= 0x202e
+      or 0x2066 <= code <= 0x2069)
+  }
+
+  not name.has_controls()
+    and not name.char_list().any(c => c is '\u{2028}'..='\u{202e}' | '\u{2066}'..='\u{2069}')
+}
+
 pub type NightCount = Int where 1 <= it <= max_nights
 pub type NightSeconds = Int where 1 <= it <= 7 * 86_400
 
@@ -303,15 +316,15 @@ pub State is saved_state.Stored {
     // Rivals print these on their terminals. A name that's already stored may stay as it is.
     names_are_printable = tournaments.all_changes(before.tournaments, (_, was, now) => {
       later = now else return true
-      was?.terms.name == some(later.terms.name) or not later.terms.name.has_controls()
+      was?.terms.name == some(later.terms.name) or is_printable(later.terms.name)
     })
       and towns.all_changes(before.towns, (_, was, now) => {
         later = now else return true
-        was?.name == some(later.name) or not later.name.has_controls()
+        was?.name == some(later.name) or is_printable(later.name)
       })
 
     kept_names_are_printable =
-      tx.keeps_rule("a new name has no control characters", names_are_printable)
+      tx.keeps_rule("a new name can't disturb the line that it's on", names_are_printable)
     proved require kept_names_are_printable
 
     tx.guard_rule(

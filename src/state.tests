@@ -68,8 +68,8 @@ test "a town stays with its founder, in its tournament" {
   expect not is_allowed(sample(), "bo", state => state.towns.remove("elm"))
 }
 
-test "a new name has no control characters, and a stored one may keep them" {
-  name: Name = each("Elm Ash", "Elm\nAsh")
+test "a new name can't disturb the line that it's on, and a stored one stays as it is" {
+  name: Name = each("Elm Ash", "Elm\nAsh", "Elm\u{202e}hsA", "Elm\u{2066}")
   var cup = hosted_by("cy")
   cup.terms.name = name
   town = Town { ..town_of("cy"), name }
