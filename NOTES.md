@@ -21,7 +21,8 @@
    been played.
 8. A seed, in either form, always replays the same nights, and stored tournaments go on as they would
    have.
-9. No new town or tournament has a control character in its name. Stored names stay as they are.
+9. No new town, tournament or trial's policy has a name that holds a control character, or any of
+   U+2028 to U+202E or U+2066 to U+2069. Stored names stay as they are.
 10. I'm told which towns are mine: all of them, and no others.
 11. A trial's run comes out exactly as a real town would, with the same luck, rules and visitors,
     whatever else is in the trial.

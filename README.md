@@ -44,8 +44,9 @@ api /towns/$town/residents/Ada    # what happened to Ada, and which rules marked
 | `POST /trials` | Compares policies at once, on fresh luck or on a town's past. See [Trials](#trials) |
 | `GET /healthz` | For a monitor, and needs no token. 503 while any running tournament's next night is more than 10 seconds overdue, and otherwise 200. **It won't notice a full disk until a night is due** |
 
-A town's or a tournament's name has 1 to 60 characters, isn't blank, and can't hold U+0000 to U+001F
-or U+007F to U+009F. One that was stored before those were refused is shown as it is.
+The name of a town, a tournament or a trial's policy has 1 to 60 characters, and isn't blank. It can't
+hold a control character (U+0000 to U+001F and U+007F to U+009F), or U+2028 to U+202E or U+2066 to
+U+2069, which can reverse or break a line. One that was stored before those were refused is shown as it is.
 
 In a body about tournaments, towns, visitors or trials, a field that may be left out may be `null`, and
 means the same. A required one that's `null` gets 400, with its `field`.
@@ -183,7 +184,7 @@ more players hold one at once than there are cores. One that hasn't finished in 
 - Until the end, a secret seed makes no difference to how a tournament is shown. That a drawn seed is
   marked as secret in the first place is only tested.
 - No route or job can save a new tournament whose secret seed is a number, or a new name for a town or
-  a tournament that holds a control character. These are also checked on every save.
+  a tournament that holds one of the refused characters. These are also checked on every save.
 - A scoreboard marks a town as `yours` just if you govern it, and drops none of the towns that were
   found for it.
 

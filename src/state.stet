@@ -13,9 +13,9 @@ pub const max_nights = 100
 pub const max_towns = 12
 pub const max_visitors_sent = 3  // by one player, for one night of a tournament
 
-// A stored name may hold control characters, but a request can't give one.
+// A stored name may not be printable, but a request can't give such a name.
 pub type Name = Text where 1 <= it.char_count() <= 60 and not it.is_blank()
-pub type NewName = Name where not it.has_controls(), "can't hold control characters"
+pub type NewName = Name where is_printable(it), "can't hold control characters"
 
 // Whether a name has no control character, and nothing that reverses a line or starts a new one.
 fn is_printable(name: Str) -> Bool {
