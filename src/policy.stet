@@ -3,7 +3,6 @@ import json { Json }
 
 pub const max_rules = 20
 pub const longest_mark = 14
-const usual_mark = 3
 
 // A report is two acts, since the rules may mark both sides of it.
 pub type Deed = helped | refused | made_report | was_reported
@@ -28,14 +27,7 @@ pub type Points = Int where -10 <= it <= 10
 pub type Lifetime = Int where 1 <= it <= longest_mark
 
 // A name that's left out matches either. A rule of 0 points excuses an act from the later rules.
-pub data Rule {
-  when: Deed,
-  own: Repute?,
-  other: Repute?,
-  points: Points,
-  lasts: Lifetime = usual_mark,
-}
-
+pub data Rule { when: Deed, own: Repute?, other: Repute?, points: Points, lasts: Lifetime = 3 }
 pub Rule is Json
 
 pub type Rules = List<Rule> where it.size <= max_rules
@@ -62,7 +54,7 @@ pub spec fn are_as_sent(rules: Rules, sent: NewRules) -> Bool {
 
 pub fn with_defaults(sent: NewRules) -> Rules {
   sent.map((NewRule { when, own, other, points, lasts }) => {
-    Rule { when, own, other, points, lasts: lasts else usual_mark }
+    Rule { when, own, other, points, lasts: lasts else 3 }
   })
 }
 
