@@ -225,7 +225,8 @@ is the sum of its nights, only rivals send visitors, and players stay within the
   against Python's. That played nights are no help in finding the seed, or a later night, rests on the
   strength of that hash, which nothing here checks.
 - That a seed gives the nights that it always has, and that tournaments from before there were text
-  seeds go on as they would have. test/upgrade.stet starts the server on such data.
+  seeds go on as they would have. test/upgrade.stet starts the server on such data, and test/outage.stet
+  on a tournament that's long overdue and has a name that's now refused.
 - That `GET /towns` gives all of your towns and no others, as their tournaments' pages show them.
 - How a schedule is drawn, who a town starts with, and that booked visitors get the beds that are shown.
 - How the counts become scores, rates and ranks, that the replies match the records, and who may call
