@@ -151,6 +151,39 @@ You may have one trial at a time, and get 429 `trial_running` for another. The s
 seconds of one core, and 0.6 on a town's past. Trials share the machine's cores, so it takes longer if
 more players hold one at once than there are cores. One that hasn't finished in 30 seconds is given up.
 
+## Keeping your data safe
+**A backup is the only cure for damage.** One flipped bit in the journal can stop the server from
+starting, and nothing can repair it.
+
+**Don't copy a running server's data.** Its files change as they're copied, so the copy may lack the end
+of the journal. Such a copy can still start, without its latest tournaments and nights, and only the log
+tells of it. After a clean stop the data records where its journal ends, and a copy that's cut short
+is refused.
+
+To back up, stop the server with Ctrl-C or SIGTERM, not `kill -9`, and wait until it has exited. Run this
+in the folder that holds data/, and then start the server again:
+
+```sh
+(umask 077 && tar -czhf backup.tar.gz data)
+```
+
+Move the file to another machine, and keep earlier ones too, since a backup copies any damage that's
+already there. Keep it private, since it holds password hashes, secret seeds and coming rules.
+
+To restore, stop the server, and run this in the same folder, with backup.tar.gz there. It sets aside
+any old data, which mustn't be mixed with the backup's. Then start the server.
+
+```sh
+if [ -e data ]; then mv data "data.old.$(date +%s)"; fi
+tar -xzf backup.tar.gz
+```
+
+All that was saved after the backup is lost. A tournament that was running goes on from where it was
+then, so its later nights are played again, with the luck that players have already seen.
+
+If you set `DATA`, use that folder in place of data. A backup follows links to other disks, and
+restores them as plain folders.
+
 ## What's proved, and what isn't
 **Proved,** of any one night in any town:
 - Each standing moves by exactly the sum of its recorded changes. Each mark comes from one event and
@@ -239,6 +272,7 @@ is the sum of its nights, only rivals send visitors, and players stay within the
 - That an overdue night is played, and moves the timetable just if it's over half a night late.
 - That `/healthz` answers 503 while a night is over 10 seconds overdue, and 200 once none is.
 - That a field that's `null` gets the same answer as one that's left out.
+- That the commands above back up and restore a finished tournament. test/backup.stet runs them.
 - That crashes and disk faults leave no trace in any score or history.
 
 slow/longest.stet plays 12 towns for 100 nights, which takes about 50 MB of memory and 130 MB of disk.
