@@ -1,11 +1,7 @@
 # Notes
 
 ## Open questions
-- Should `rules_of` take a rival's rules before their night has been played? The ticket asks for any
-  town's latest rules, but that would give away coming ones, against rules 7 and 13. So today it takes
-  the latest that the town's page shows the caller, and a rival's town that has played no night gets
-  409. To take the very latest, those two rules would have to go, and rivals could read each other's
-  coming rules at will.
+None.
 
 ## Rules that must always hold
 1. Every change in a standing traces to one recorded event and one rule.
