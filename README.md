@@ -46,7 +46,8 @@ api /towns/$town/residents/Ada    # what happened to Ada, and which rules marked
 
 The name of a town, a tournament or a trial's policy has 1 to 60 characters, and isn't blank. It can't
 hold a control character (U+0000 to U+001F and U+007F to U+009F), or U+2028 to U+202E or U+2066 to
-U+2069, which can reverse or break a line. One that was stored before those were refused is shown as it is.
+U+2069, which can reverse or break a line. One that was stored before those were refused is shown as
+it is.
 
 In a body about tournaments, towns, visitors or trials, a field that may be left out may be `null`, and
 means the same. A required one that's `null` gets 400, with its `field`.

@@ -13,7 +13,7 @@ pub const max_nights = 100
 pub const max_towns = 12
 pub const max_visitors_sent = 3  // by one player, for one night of a tournament
 
-// A stored name may not be printable, but a request can't give such a name.
+// A request's name has to be printable, but one that's already stored needn't be.
 pub type Name = Text where 1 <= it.char_count() <= 60 and not it.is_blank()
 pub type NewName = Name where is_printable(it), "can't hold control characters"
 
