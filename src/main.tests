@@ -91,10 +91,12 @@ test "a chosen seed is a number or 32 lower-case hex digits, and is shown as it 
   })
 }
 
-const fair =
+// README.md's sample rules and its harsh ones, and some that are half as harsh.
+const sample =
   `[{"when":"helped","points":1,"lasts":2},{"when":"refused","other":"good","points":-3,"lasts":2}]`
 
-const harsh = `[{"when":"refused","points":-5,"lasts":14}]`
+const harsh = `[{"when":"refused","points":-10,"lasts":14}]`
+const stern = `[{"when":"refused","points":-5,"lasts":14}]`
 
 // Returns the path of a new tournament.
 fn host(player: TestClient, nights: Int, night_seconds: Int = 3600) -> Text {
@@ -102,13 +104,13 @@ fn host(player: TestClient, nights: Int, night_seconds: Int = 3600) -> Text {
   "/tournaments/{player.post("/tournaments", body.put("seed", 7).finish()).text_at("id")}"
 }
 
-fn try_to_found(player: TestClient, cup: Str, rules: Str) -> Reply {
-  player.post("{cup}/towns", "\{\"name\":\"Elm\",\"rules\":{rules}}")
+fn try_to_found(player: TestClient, cup: Str, name: Str, rules: Str) -> Reply {
+  player.post("{cup}/towns", "\{\"name\":\"{name}\",\"rules\":{rules}}")
 }
 
 // Returns the path of a new town.
-fn found(player: TestClient, cup: Str, rules: Str) -> Text {
-  "/towns/{try_to_found(player, cup, rules).text_at("id")}"
+fn found(player: TestClient, cup: Str, name: Str, rules: Str) -> Text {
+  "/towns/{try_to_found(player, cup, name, rules).text_at("id")}"
 }
 
 fn rewrite(player: TestClient, town: Str, rules: Str) -> Reply {
@@ -117,29 +119,29 @@ fn rewrite(player: TestClient, town: Str, rules: Str) -> Reply {
 
 test "only a governor can write a town's rules, or see those that aren't in force yet" {
   with_server(() => {
-    (ann, bo) = (sign_up("ann"), sign_up("bo"))
-    elm = found(bo, host(ann, 3), fair)
-    expect rewrite(ann, elm, harsh).status() == 403
-    expect bo.get(elm).json_at("policies.0.rules") == fair
+    (ann, bob) = (sign_up("ann"), sign_up("bob"))
+    elm = found(bob, host(ann, 3), "Elm", sample)
+    expect rewrite(ann, elm, stern).status() == 403
+    expect bob.get(elm).json_at("policies.0.rules") == sample
     expect ann.get(elm).int_at("policies.size") == 0
 
-    expect rewrite(bo, elm, harsh).int_at("from_night") == 1
-    expect bo.get(elm).json_at("policies.0.rules") == harsh
-    expect rewrite(bo, elm, `[{"when":"helped","points":1,"othr":"bad"}]`).status() == 400
-    expect rewrite(bo, "/towns/nowhere", fair).status() == 404
+    expect rewrite(bob, elm, stern).int_at("from_night") == 1
+    expect bob.get(elm).json_at("policies.0.rules") == stern
+    expect rewrite(bob, elm, `[{"when":"helped","points":1,"othr":"bad"}]`).status() == 400
+    expect rewrite(bob, "/towns/nowhere", sample).status() == 404
   })
 }
 
 test "a player who logs out is shut out, and governs again when they log in" {
   with_server(() => {
     ann = sign_up("ann")
-    elm = found(ann, host(ann, 3), fair)
+    elm = found(ann, host(ann, 3), "Elm", sample)
     expect ann.post("/logout", "").status() == 204
-    expect rewrite(ann, elm, harsh).status() == 401
+    expect rewrite(ann, elm, stern).status() == 401
     expect anonymous().post("/login", "name=ann&password=wrong+password", :form).status() == 401
 
     login = anonymous().post("/login", "name=ann&password=ann+password", :form)
-    expect rewrite(as_user("ann").with_login(login), elm, harsh).status() == 200
+    expect rewrite(as_user("ann").with_login(login), elm, stern).status() == 200
   })
 }
 
@@ -188,8 +190,10 @@ test "a player who enters twice at once gets one town" {
   with_server(() => {
     ann = sign_up("ann")
     cup = host(ann, 3)
-    statuses =
-      simulate(only: [], () => tasks.map_index(2, _ => try_to_found(ann, cup, fair).status()))
+    statuses = simulate(
+      only: [],
+      () => tasks.map_index(2, _ => try_to_found(ann, cup, "Elm", sample).status()),
+    )
     expect statuses.sorted() == [201, 409]
   })
 }
@@ -199,7 +203,7 @@ test "a tournament has room for 12 towns" {
     cup = host(sign_up("ann"), 3)
     for i in 1..=13 {
       wait(1h)  // Sign-ups are rate limited.
-      expect try_to_found(sign_up("player{i}"), cup, fair).status()
+      expect try_to_found(sign_up("player{i}"), cup, "Town {i}", sample).status()
         == if i <= 12 { 201 } else { 409 }
     }
   })
@@ -213,34 +217,35 @@ fn begin(player: TestClient, cup: Str) {
 
 test "only its host starts a tournament, once, and nobody enters after that" {
   with_server(() => {
-    (ann, bo) = (sign_up("ann"), sign_up("bo"))
+    (ann, bob) = (sign_up("ann"), sign_up("bob"))
     cup = host(ann, 3)
     expect ann.post("{cup}/start", "").contains("no_towns")
 
-    _ = found(bo, cup, fair)
-    expect bo.post("{cup}/start", "").status() == 403
+    _ = found(bob, cup, "Oak", sample)
+    expect bob.post("{cup}/start", "").status() == 403
     begin(ann, cup)
     expect ann.post("{cup}/start", "").contains("already_started")
-    expect try_to_found(ann, cup, fair).contains("already_started")
+    expect try_to_found(ann, cup, "Elm", sample).contains("already_started")
   })
 }
 
 test "nights fall on time until the last, and towns with the same rules tie" {
   with_server(() => {
-    (ann, bo, cy) = (sign_up("ann"), sign_up("bo"), sign_up("cy"))
+    (ann, bob, cy) = (sign_up("ann"), sign_up("bob"), sign_up("cy"))
     cup = host(ann, 5)
-    (cruel, _, _) = (found(ann, cup, harsh), found(bo, cup, fair), found(cy, cup, fair))
+    (elm, _, _) =
+      (found(ann, cup, "Elm", stern), found(bob, cup, "Oak", sample), found(cy, cup, "Ash", sample))
     begin(ann, cup)
     for night in 0..=5 {
-      expect bo.get(cup).int_at("nights_played") == night
+      expect bob.get(cup).int_at("nights_played") == night
       wait(1h)
     }
 
-    ended = bo.get(cup)
+    ended = bob.get(cup)
     expect ended.text_at("phase") == "finished" and ended.int_at("nights_played") == 5
     expect [0, 1, 2].map(i => ended.int_at("towns.{i}.rank")) == [1, 1, 3]
-    expect cruel.ends_with(ended.text_at("towns.2.id"))
-    expect rewrite(ann, cruel, fair).contains("finished")
+    expect elm.ends_with(ended.text_at("towns.2.id"))
+    expect rewrite(ann, elm, sample).contains("finished")
   })
 }
 
@@ -248,7 +253,7 @@ test "a night falls at the time that was announced for it" {
   with_server(() => {
     ann = sign_up("ann")
     cup = host(ann, 2)
-    _ = found(ann, cup, fair)
+    _ = found(ann, cup, "Elm", sample)
     begin(ann, cup)
     for night in 1..=2 {
       wait(json.decode<Moment>(ann.get(cup).json_at("next_night_at")) - Clock.now() - 1s)
@@ -267,7 +272,7 @@ test "a drawn seed is secret until the end, and the newest tournament is listed 
     older = host(ann, 1)
     wait(1s)
     cup = "/tournaments/{ann.post("/tournaments", `{"name":"Secret","nights":1}`).text_at("id")}"
-    _ = found(ann, cup, fair)
+    _ = found(ann, cup, "Elm", sample)
     begin(ann, cup)
     first = ann.get("/tournaments?limit=1")
     expect first.text_at("tournaments.0.name") == "Secret" and not first.body.contains("seed")
@@ -284,7 +289,7 @@ test "a host runs at most 5 tournaments at once" {
   with_server(() => {
     ann = sign_up("ann")
     cups = List.filled_by(6, _ => host(ann, 1))
-    for cup in cups { _ = found(ann, cup, fair) }
+    for cup in cups { _ = found(ann, cup, "Elm", sample) }
     expect cups.map(cup => ann.post("{cup}/start", "").status()) == [200, 200, 200, 200, 200, 409]
     wait(61m)
     begin(ann, cups[5])
@@ -294,9 +299,12 @@ test "a host runs at most 5 tournaments at once" {
 test "whatever fails, each night is played once, and none is skipped" {
   set_time_limit(5m)
   with_server(() => {
-    (ann, bo) = (sign_up("ann"), sign_up("bo"))
+    (ann, bob) = (sign_up("ann"), sign_up("bob"))
     (calm, stormy) = (host(ann, 2, night_seconds: 2), host(ann, 2, night_seconds: 2))
-    for cup in [calm, stormy] { _ = (found(ann, cup, fair), found(bo, cup, harsh)) }
+    for cup in [calm, stormy] {
+      _ = (found(ann, cup, "Elm", sample), found(bob, cup, "Oak", stern))
+    }
+
     expect ann.post("{calm}/start", "").status() == 200
     wait(5s)
 
@@ -315,14 +323,14 @@ test "whatever fails, each night is played once, and none is skipped" {
   })
 }
 
-// Ann governs Elm, which has the sample rules, and Bob governs Oak, which has the harshest.
+// Ann governs Elm, which has the sample rules, and Bob governs Oak, which has the harsh ones.
 data Cup { ann: TestClient, path: Text, elm: Text, oak: Text }
 
 // Starts a tournament of five nights, with the seed 7.
 fn start_cup(night_seconds: Int) -> Cup {
   (ann, bob) = (sign_up("ann"), sign_up("bob"))
   path = host(ann, 5, night_seconds)
-  (elm, oak) = (found(ann, path, fair), found(bob, path, harshest))
+  (elm, oak) = (found(ann, path, "Elm", sample), found(bob, path, "Oak", harsh))
   expect ann.post("{path}/start", "").status() == 200
   Cup { ann, path, elm, oak }
 }
@@ -451,7 +459,7 @@ test "/healthz fails while a full disk keeps a night from falling, and recovers 
     expect health().status() == 200 and cup.nights_played() == 2
 
     // An open tournament and a finished one are never overdue.
-    _ = found(cup.ann, host(cup.ann, 1, night_seconds: 1), fair)
+    _ = found(cup.ann, host(cup.ann, 1, night_seconds: 1), "Elm", sample)
     wait(12s)
     expect cup.nights_played() == 5
     wait(1000h)
@@ -470,7 +478,7 @@ test "/healthz fails just while some tournament's page has a night that's over 1
     ann = sign_up("ann")
     for seconds in night_seconds {
       cup = host(ann, 2, seconds)
-      _ = found(ann, cup, "[]")
+      _ = found(ann, cup, "Elm", "[]")
       expect ann.post("{cup}/start", "").status() == 200
     }
 
@@ -506,10 +514,11 @@ fn history_of(reader: TestClient, town: Str, rival: Str) -> List<Text> {
 // Plays a tournament with a visitor twice, the second time with faults, and compares the histories.
 fn expect_same_histories(play_with_faults: fn()) {
   with_server(() => {
-    (ann, bo) = (sign_up("ann"), sign_up("bo"))
+    (ann, bob) = (sign_up("ann"), sign_up("bob"))
     (calm, stormy) = (host(ann, 2, night_seconds: 2), host(ann, 2, night_seconds: 2))
-    places = [calm, stormy].map(cup => (found(ann, cup, fair), found(bo, cup, harsh)))
-    for (elm, _) in places { expect visit(bo, elm).status() == 201 }
+    places =
+      [calm, stormy].map(cup => (found(ann, cup, "Elm", sample), found(bob, cup, "Oak", stern)))
+    for (elm, _) in places { expect visit(bob, elm).status() == 201 }
     expect ann.post("{calm}/start", "").status() == 200
     wait(5s)
 
@@ -537,7 +546,7 @@ test "a player sends three visitors a night, each to a different rival" {
   with_server(() => {
     players = List.filled_by(5, i => sign_up("player{i}"))
     (ann, cup) = (players[0], host(players[0], 2))
-    places = players.map(player => found(player, cup, fair))
+    places = players.map(player => found(player, cup, "Town", sample))
     expect visit(sign_up("stranger"), places[1]).status() == 403
     expect visit(ann, places[0]).status() == 403
     expect ann.post("{places[1]}/visitors", `{"moves":[]}`).status() == 400
@@ -558,7 +567,7 @@ test "when four rivals want a town's three beds at once, one is turned away" {
   with_server(() => {
     players = List.filled_by(5, i => sign_up("player{i}"))
     cup = host(players[0], 2)
-    places = players.map(player => found(player, cup, fair))
+    places = players.map(player => found(player, cup, "Town", sample))
     statuses =
       simulate(only: [], () => tasks.map_index(4, i => visit(players[i], places[4]).status()))
     expect statuses.sorted() == [201, 201, 201, 409]
@@ -567,15 +576,15 @@ test "when four rivals want a town's three beds at once, one is turned away" {
 
 test "a lying visitor hurts a town that believes every report" {
   with_server(() => {
-    (ann, bo) = (sign_up("ann"), sign_up("bo"))
+    (ann, bob) = (sign_up("ann"), sign_up("bob"))
     (cup, credulous) = (host(ann, 1), `[{"when":"was_reported","points":-1}]`)
-    (_, target) = (found(ann, cup, credulous), found(bo, cup, credulous))
-    expect visit(ann, target).status() == 201
+    (_, oak) = (found(ann, cup, "Elm", credulous), found(bob, cup, "Oak", credulous))
+    expect visit(ann, oak).status() == 201
     begin(ann, cup)
     wait(1h)
 
     ended = ann.get(cup)
-    expect target.ends_with(ended.text_at("towns.1.id"))
+    expect oak.ends_with(ended.text_at("towns.1.id"))
     expect ended.int_at("towns.1.wrongful_shunnings") > ended.int_at("towns.0.wrongful_shunnings")
   })
 }
@@ -586,11 +595,15 @@ fn events_of(reader: TestClient, town: Str, night: Int) -> List<Story> {
 
 test "each visitor follows the script that's shown for their bed, and stays one night" {
   with_server(() => {
-    (ann, bo, cy) = (sign_up("ann"), sign_up("bo"), sign_up("cy"))
+    (ann, bob, cy) = (sign_up("ann"), sign_up("bob"), sign_up("cy"))
     cup = host(ann, 2)
-    (elm, oak, ash) = (found(ann, cup, fair), found(bo, cup, fair), found(cy, cup, fair))
+    (elm, oak, ash) = (
+      found(ann, cup, "Elm", sample),
+      found(bob, cup, "Oak", sample),
+      found(cy, cup, "Ash", sample),
+    )
     expect cy.post("{elm}/visitors", `{"moves":["refuse"]}`).status() == 201
-    expect bo.post("{elm}/visitors", `{"moves":["help"]}`).status() == 201
+    expect bob.post("{elm}/visitors", `{"moves":["help"]}`).status() == 201
     begin(ann, cup)
     wait(2h)
 
@@ -610,16 +623,16 @@ test "each visitor follows the script that's shown for their bed, and stays one 
 test "rules and a visitor that arrive just as a night falls count from the night in their reply" {
   set_time_limit(5m)
   with_server(() => {
-    (ann, bo) = (sign_up("ann"), sign_up("bo"))
+    (ann, bob) = (sign_up("ann"), sign_up("bob"))
     cup = host(ann, 2, night_seconds: 1)
-    (elm, _) = (found(ann, cup, "[]"), found(bo, cup, "[]"))
+    (elm, _) = (found(ann, cup, "Elm", "[]"), found(bob, cup, "Oak", "[]"))
     expect ann.post("{cup}/start", "").status() == 200
     wait(each(900ms, 998ms, 999ms, 1000ms, 1100ms))
     nights = simulate(only: [], () => tasks.map_index(2, i => {
       if i == 0 {
-        rewrite(ann, elm, harsh).int_at("from_night")
+        rewrite(ann, elm, stern).int_at("from_night")
       } else {
-        visit(bo, elm).int_at("night")
+        visit(bob, elm).int_at("night")
       }
     }))
 
@@ -654,7 +667,7 @@ test "hex seeds that differ only in their first or last digit have different mee
       `"0123456789abcdef0123456789abcdee"`,
     ].map(seed => {
       cup = "/tournaments/{host_with_seed(ann, seed).text_at("id")}"
-      elm = found(ann, cup, fair)
+      elm = found(ann, cup, "Elm", sample)
       begin(ann, cup)
       luck_in(events_of(ann, elm, 1)).map(((asked, asker, _)) => (asked, asker))
     })
@@ -665,7 +678,7 @@ test "hex seeds that differ only in their first or last digit have different mee
 
 // Ann founds Elm with the sample rules, and Bob founds Elm with none. Returns the towns' paths.
 fn found_two_elms(ann: TestClient, bob: TestClient, cup: Str) -> List<Text> {
-  [found(ann, cup, fair), found(bob, cup, "[]")]
+  [found(ann, cup, "Elm", sample), found(bob, cup, "Elm", "[]")]
 }
 
 test "every scoreboard tells each player which of two Elms is theirs" {
@@ -775,7 +788,7 @@ test "a returning player finds their towns, the latest first, a page at a time" 
 test "towns come 20 to a page, or from 1 to 100, as tournaments do" {
   with_server(() => {
     ann = sign_up("ann")
-    for _ in 0..21 { _ = found(ann, host(ann, 1), "[]") }
+    for _ in 0..21 { _ = found(ann, host(ann, 1), "Elm", "[]") }
     for list in ["towns", "tournaments"] {
       sizes = ["", "?limit=1", "?limit=100", "?from=nonsense"].map(
         query => ann.get("/{list}{query}").int_at("{list}.size")
@@ -806,7 +819,7 @@ fn as_on_page(reader: TestClient, cup: Str, id: Str) -> Listed {
 }
 
 type OfThree = Int where 0 <= it < 3
-data Founding { player: OfThree, cup: OfThree, is_harsh: Bool }
+data Founding { player: OfThree, cup: OfThree, is_stern: Bool }
 
 test "whoever founds what, each player's pages have all of their towns and no others" (
   foundings: [Founding; 8],
@@ -822,8 +835,8 @@ test "whoever founds what, each player's pages have all of their towns and no ot
 
     var founded = List<(Founding, Text)>()
     for i, one in foundings {
-      body = "\{\"name\":\"Town {i}\",\"rules\":{if one.is_harsh { harsh } else { fair }}}"
-      reply = players[one.player].post("{cups[one.cup]}/towns", body)
+      rules = if one.is_stern { stern } else { sample }
+      reply = try_to_found(players[one.player], cups[one.cup], "Town {i}", rules)
       is_first = not founded.any(((it, _)) => it.player == one.player and it.cup == one.cup)
       expect reply.status() == if is_first { 201 } else { 409 }
       if is_first { founded.push((one, reply.text_at("id"))) }
@@ -858,7 +871,7 @@ test "all 128 bits of a drawn seed come from the system, afresh for each tournam
       made = ann.post("/tournaments", `{"name":"Cup","nights":1,"night_seconds":1}`)
       expect made.status() == 201
       cup = "/tournaments/{made.text_at("id")}"
-      _ = found(ann, cup, "[]")
+      _ = found(ann, cup, "Elm", "[]")
       expect ann.post("{cup}/start", "").status() == 200
       wait(2s)
       expect ann.get(cup).text_at("seed") == codec.hex(bits)
@@ -868,14 +881,15 @@ test "all 128 bits of a drawn seed come from the system, afresh for each tournam
 
 test "towns with different rules and visitors have the same meetings, watches and whims" {
   with_server(() => {
-    (ann, bo, cy) = (sign_up("ann"), sign_up("bo"), sign_up("cy"))
+    (ann, bob, cy) = (sign_up("ann"), sign_up("bob"), sign_up("cy"))
     cup = host(ann, 3)
-    (elm, oak, ash) = (found(ann, cup, fair), found(bo, cup, harsh), found(cy, cup, "[]"))
+    (elm, oak, ash) =
+      (found(ann, cup, "Elm", sample), found(bob, cup, "Oak", stern), found(cy, cup, "Ash", "[]"))
     begin(ann, cup)
     var copies = 0
     for night in 1..=3 {
-      expect [visit(ann, oak), visit(cy, oak), visit(bo, ash)].all(reply => reply.status() == 201)
-      if night == 2 { expect rewrite(cy, ash, harsh).status() == 200 }
+      expect [visit(ann, oak), visit(cy, oak), visit(bob, ash)].all(reply => reply.status() == 201)
+      if night == 2 { expect rewrite(cy, ash, stern).status() == 200 }
       wait(1h)
 
       plan = schedule.draw(:number(7), night)
@@ -908,10 +922,10 @@ test "towns with different rules and visitors have the same meetings, watches an
 // This audits a town as a player could, from the replies alone.
 test "every change in standing traces to one event and one rule, across a rewrite and a restart" {
   with_server(() => {
-    (ann, bo) = (sign_up("ann"), sign_up("bo"))
+    (ann, bob) = (sign_up("ann"), sign_up("bob"))
     cup = host(ann, 4)
-    (elm, _) = (found(ann, cup, fair), found(bo, cup, harsh))
-    expect visit(bo, elm).status() == 201
+    (elm, _) = (found(ann, cup, "Elm", sample), found(bob, cup, "Oak", stern))
+    expect visit(bob, elm).status() == 201
     begin(ann, cup)
     wait(1h)
     first_night = ann.get("{elm}/nights/1").body
@@ -924,11 +938,11 @@ test "every change in standing traces to one event and one rule, across a rewrit
 
     var standings = Map<Text, Int>(), marks = Map<Text, Story>()
     for night in 1..=4 {
-      for story in events_of(bo, elm, night) {
+      for story in events_of(bob, elm, night) {
         standings.get_or_insert(story.who, 0) += story.change?.points else 0
         expect standings.get(story.who) == some(story.standing)
         change = story.change else continue
-        expect json.encode(change.rule) == bo.get(elm)
+        expect json.encode(change.rule) == bob.get(elm)
           .json_at("policies.{change.policy_from_night - 1}.rules.{change.rule_number - 1}")
 
         if story.kind == "expired" {
@@ -949,15 +963,15 @@ test "every change in standing traces to one event and one rule, across a rewrit
 
 test "a night's figures agree with its events, and a resident's history with the town's" {
   with_server(() => {
-    (ann, bo) = (sign_up("ann"), sign_up("bo"))
+    (ann, bob) = (sign_up("ann"), sign_up("bob"))
     cup = host(ann, 2)
-    (elm, oak) = (found(ann, cup, harsh), found(bo, cup, fair))
+    (elm, oak) = (found(ann, cup, "Elm", stern), found(bob, cup, "Oak", sample))
     begin(ann, cup)
     wait(1h)
     expect visit(ann, oak).status() == 201
-    expect bo.get("{oak}/nights/2").status() == 404
+    expect bob.get("{oak}/nights/2").status() == 404
     wait(1h)
-    expect oak != elm and elm.ends_with(bo.get("{oak}/nights/2").text_at("visitors.0.sent_by"))
+    expect oak != elm and elm.ends_with(bob.get("{oak}/nights/2").text_at("visitors.0.sent_by"))
 
     told = events_of(ann, elm, 2)
     helps = told.count(story => story.text.starts_with("{story.who} helped"))
@@ -1017,17 +1031,17 @@ fn Story.is_among_residents(self) -> Bool { @is_meeting() and not @text.contains
 // Plays three nights in a town that has a lying visitor on each, and then runs the audit.
 fn with_three_nights(audit: fn(TestClient, Str, Str, [NightPage])) {
   with_server(() => {
-    (ann, bo) = (sign_up("ann"), sign_up("bo"))
+    (ann, bob) = (sign_up("ann"), sign_up("bob"))
     cup = host(ann, 3)
-    (elm, _) = (found(ann, cup, harsh), found(bo, cup, fair))
+    (elm, _) = (found(ann, cup, "Elm", stern), found(bob, cup, "Oak", sample))
     begin(ann, cup)
     pages = List.filled_by(3, i => {
-      expect visit(bo, elm).status() == 201
+      expect visit(bob, elm).status() == 201
       wait(1h)
-      json.decode<NightPage>(bo.get("{elm}/nights/{i + 1}").body)
+      json.decode<NightPage>(bob.get("{elm}/nights/{i + 1}").body)
     })
 
-    audit(bo, cup, elm, pages)
+    audit(bob, cup, elm, pages)
   })
 }
 
@@ -1136,7 +1150,6 @@ data TrialPage is Json { nights: Int, policies: List<Tried>, actual: Totals? }
 fn Tried.scores(self) -> List<Int> { @runs.map(run => run.score) }
 fn Tried.ranks(self) -> List<Int> { @runs.map(run => run.rank) }
 
-const harshest = `[{"when":"refused","points":-10,"lasts":14}]`
 const pest = `{"moves":["refuse"],"reports":"everyone"}`
 
 // The field that gives a policy its rules, which are either written out or a town's path.
@@ -1163,10 +1176,10 @@ fn first_seeds(count: Size) -> Text { "\"seeds\":{json.encode(List.filled_by(cou
 test "a trial compares policies over several seeds, and leaves nothing behind" {
   with_server(() => {
     ann = sign_up("ann")
-    _ = found(ann, host(ann, 3), fair)
+    _ = found(ann, host(ann, 3), "Elm", sample)
     before = ["/tournaments", "/towns"].map(path => ann.get(path).body)
 
-    reply = ask_trial(ann, [fair, "[]", harshest], `"seeds":[1,2,3,4]`)
+    reply = ask_trial(ann, [sample, "[]", harsh], `"seeds":[1,2,3,4]`)
     expect reply.int_at("nights") == 30 and not reply.contains("actual")
     tried = json.decode_strict<TrialPage>(reply.body).policies
     expect tried.map(it => it.name) == ["Plan 0", "Plan 1", "Plan 2"]
@@ -1189,7 +1202,7 @@ test "a trial compares policies over several seeds, and leaves nothing behind" {
 test "policies that tie in a trial share a rank and a win, on seeds of either form" {
   with_server(() => {
     rest = `"nights":5,"seeds":[7,999999999999999,"0123456789abcdef0123456789abcdef"]`
-    tried = trial(sign_up("ann"), [fair, "[]", "[]"], rest).policies
+    tried = trial(sign_up("ann"), [sample, "[]", "[]"], rest).policies
     expect tried.map(it => it.scores()) == [[793, 893, 859], [969, 916, 967], [969, 916, 967]]
     expect tried.map(it => it.ranks()) == [[3, 3, 3], [1, 1, 1], [1, 1, 1]]
     expect tried.map(it => it.wins) == [0, 3, 3] and tried[0].mean_score == 2545.0 / 3.0
@@ -1199,7 +1212,7 @@ test "policies that tie in a trial share a rank and a win, on seeds of either fo
 test "a trial's visitors come every night, and a trial on one seed lists every night" {
   with_server(() => {
     visitors = "\"visitors\":[{pest},{`{"moves":["help","judge"],"reports":"refusers"}`}]"
-    tried = trial(sign_up("ann"), [fair, "[]"], "\"nights\":5,\"seeds\":[7],{visitors}").policies
+    tried = trial(sign_up("ann"), [sample, "[]"], "\"nights\":5,\"seeds\":[7],{visitors}").policies
     run = tried[0].runs[0]
     expect (run.score, run.cooperation_rate, run.wrongful_shunnings) == (852, 0.723, 16)
     expect run.nights.map(it => (it.night, it.score))
@@ -1248,7 +1261,7 @@ test "a new name can't reverse or break the line that it's shown on" {
 test "a trial needs a signed-in player and values in range" {
   with_server(() => {
     ann = sign_up("ann")
-    expect ask_trial(anonymous(), [fair], `"seeds":[7]`).status() == 401
+    expect ask_trial(anonymous(), [sample], `"seeds":[7]`).status() == 401
     expect bad_field(ask_trial(ann, [], `"seeds":[7]`)) == "policies"
     expect bad_field(ask_trial(ann, List.filled(13, "[]"[..]), `"seeds":[7]`)) == "policies"
     expect bad_field(ann.post("/trials", `{"policies":[{"name":"a\tb","rules":[]}],"seeds":[7]}`))
@@ -1257,25 +1270,26 @@ test "a trial needs a signed-in player and values in range" {
       == "policies[0].rules[0].points"
 
     for rest in [`"seeds":[]`, first_seeds(21), `"seeds":[7,7]`, `"seeds":[7,8,7]`] {
-      expect bad_field(ask_trial(ann, [fair], rest)) == "seeds"
+      expect bad_field(ask_trial(ann, [sample], rest)) == "seeds"
     }
 
-    expect bad_field(ask_trial(ann, [fair], `"seeds":[7,-1]`)) == "seeds[1]"
-    expect bad_field(ask_trial(ann, [fair], `"seeds":[7],"nights":0`)) == "nights"
-    expect bad_field(ask_trial(ann, [fair], `"seeds":[7],"nights":101`)) == "nights"
+    expect bad_field(ask_trial(ann, [sample], `"seeds":[7,-1]`)) == "seeds[1]"
+    expect bad_field(ask_trial(ann, [sample], `"seeds":[7],"nights":0`)) == "nights"
+    expect bad_field(ask_trial(ann, [sample], `"seeds":[7],"nights":101`)) == "nights"
     expect bad_field(
-      ask_trial(ann, [fair], "\"seeds\":[7],\"visitors\":[{pest},{pest},{pest},{pest}]")
+      ask_trial(ann, [sample], "\"seeds\":[7],\"visitors\":[{pest},{pest},{pest},{pest}]")
     ) == "visitors"
 
     too_much = ask_trial(ann, List.filled(11, "[]"[..]), first_seeds(20))
     expect too_much.status() == 400 and too_much.contains("6,000 at most")
 
     // A text and a number are different seeds.
-    expect ask_trial(ann, [fair], `"seeds":[7,"00000000000000000000000000000007"]`).status() == 200
+    expect ask_trial(ann, [sample], `"seeds":[7,"00000000000000000000000000000007"]`).status()
+      == 200
     expect trial(ann, List.filled(12, "[]"[..]), "\"nights\":1,{first_seeds(20)}").nights == 1
     expect trial(
       ann,
-      [fair],
+      [sample],
       "\"nights\":100,\"seeds\":[7],\"visitors\":[{pest},{pest},{pest}]",
     ).nights == 100
   })
@@ -1307,13 +1321,13 @@ test "real tournaments, towns and visitors take null for what may be left out" {
     expect made.int_at("nights") == 30 and made.int_at("night_seconds") == 86_400
 
     cup = "/tournaments/{made.text_at("id")}"
-    founded = try_to_found(ann, cup, null_lasts)
+    founded = try_to_found(ann, cup, "Elm", null_lasts)
     expect founded.status() == 201 and founded.int_at("policies.0.rules.0.lasts") == 3
     elm = "/towns/{founded.text_at("id")}"
     rewritten = rewrite(ann, elm, null_lasts)
     expect rewritten.status() == 200 and rewritten.int_at("rules.0.lasts") == 3
 
-    _ = found(bob, cup, "[]")
+    _ = found(bob, cup, "Oak", "[]")
     expect bob.post("{elm}/visitors", null_reports).status() == 201
     begin(ann, cup)
     wait(24h)
@@ -1352,11 +1366,11 @@ test "anyone can try policies on a town's past, from any night that it has playe
     expect rewrite(ann, elm, "[]").int_at("from_night") == 4
     wait(2h)
 
-    whole = trial(cy, [fair, "[]"], past_of(elm))
+    whole = trial(cy, [sample, "[]"], past_of(elm))
     expect whole.nights == 5 and whole.policies.map(it => it.scores()) == [[798], [969]]
     expect whole.actual == Totals { score: 822, cooperation_rate: 0.699, wrongful_shunnings: 17 }
 
-    from_third = trial(cy, ["[]", fair, harshest], past_of(elm, 3))
+    from_third = trial(cy, ["[]", sample, harsh], past_of(elm, 3))
     expect from_third.policies.map(it => it.scores()) == [[857], [798], [536]]
     expect from_third.policies[0].runs[0].nights.map(it => it.score) == [148, 147, 156, 209, 197]
     expect from_third.nights == 5 and from_third.actual == whole.actual
@@ -1380,27 +1394,27 @@ test "a trial on a running town with a secret seed shows nothing that's still to
     made = ann.post("/tournaments", `{"name":"Cup","nights":5,"night_seconds":3600}`)
     cup = "/tournaments/{made.text_at("id")}"
     elm = found_two_elms(ann, bob, cup)[0]
-    unplayed = ask_trial(bob, [fair], past_of(elm))
+    unplayed = ask_trial(bob, [sample], past_of(elm))
     expect unplayed.status() == 409 and unplayed.text_at("error") == "not_played"
     begin(ann, cup)
-    expect ask_trial(bob, [fair], past_of(elm)).body == unplayed.body
+    expect ask_trial(bob, [sample], past_of(elm)).body == unplayed.body
     wait(2h)
 
-    before = ask_trial(bob, [fair], past_of(elm))
+    before = ask_trial(bob, [sample], past_of(elm))
     page = json.decode_strict<TrialPage>(before.body)
     expect page.nights == 2 and page.actual == page.policies[0].runs[0].totals()
     expect not before.contains(drawn_seed)
 
-    expect rewrite(ann, elm, harsh).int_at("from_night") == 3
+    expect rewrite(ann, elm, stern).int_at("from_night") == 3
     expect bob.post("{elm}/visitors", pest).int_at("night") == 3
     wait(58m)
     for player in [bob, ann] {
-      expect ask_trial(player, [fair], past_of(elm)).body == before.body
-      expect ask_trial(player, [fair], past_of(elm, 3)).body == unplayed.body
+      expect ask_trial(player, [sample], past_of(elm)).body == before.body
+      expect ask_trial(player, [sample], past_of(elm, 3)).body == unplayed.body
     }
 
     wait(2m)
-    expect trial(bob, [fair], past_of(elm, 3)).nights == 3
+    expect trial(bob, [sample], past_of(elm, 3)).nights == 3
     wait(2h)
     expect bob.get(cup).text_at("seed") == drawn_seed
   })
@@ -1448,7 +1462,7 @@ test "in any body, any field that's null gets the answer that it would if it wer
     (ann, bob) = (sign_up("ann"), sign_up("bob"))
     (rules, visitor) = ("\"rules\":[{json.encode(rule)}]", json.encode(script))
     cup = host(ann, 2)
-    elm = found(ann, cup, fair)
+    elm = found(ann, cup, "Elm", sample)
     begin(ann, cup)
     wait(1h)
 
@@ -1459,8 +1473,8 @@ test "in any body, any field that's null gets the answer that it would if it wer
     expect_null_means_left_out("\{{rules}}", body => ann.put("{elm}/rules", body))
     expect_null_means_left_out(visitor, body => {
       fresh = host(ann, 1)
-      _ = found(bob, fresh, "[]")
-      bob.post("{found(ann, fresh, "[]")}/visitors", body)
+      _ = found(bob, fresh, "Oak", "[]")
+      bob.post("{found(ann, fresh, "Elm", "[]")}/visitors", body)
     })
 
     policies = "\"policies\":[{town},\{\"name\":\"Mine\",{rules_field(elm)}}]"
@@ -1474,23 +1488,23 @@ test "a trial is on either seeds or a town, and takes only the fields that go wi
   with_server(() => {
     ann = sign_up("ann")
     cup = host(ann, 1)
-    elm = found(ann, cup, fair)
+    elm = found(ann, cup, "Elm", sample)
     begin(ann, cup)
     wait(1h)
     for rest in ["", "\"seeds\":[7],{past_of(elm)}", `"seeds":null,"town":null`] {
-      refusal = ask_trial(ann, [fair], rest)
+      refusal = ask_trial(ann, [sample], rest)
       expect refusal.status() == 400 and refusal.contains("exactly one of seeds and town")
     }
 
-    expect bad_field(ask_trial(ann, [fair], `"seeds":[7],"from_night":1`)) == "from_night"
-    expect bad_field(ask_trial(ann, [fair], past_of(elm, 0))) == "from_night"
+    expect bad_field(ask_trial(ann, [sample], `"seeds":[7],"from_night":1`)) == "from_night"
+    expect bad_field(ask_trial(ann, [sample], past_of(elm, 0))) == "from_night"
     for (field, value) in [("nights", "30"), ("visitors", "[{pest}]"), ("visitors", "[]")] {
-      expect bad_field(ask_trial(ann, [fair], "{past_of(elm)},\"{field}\":{value}")) == field
+      expect bad_field(ask_trial(ann, [sample], "{past_of(elm)},\"{field}\":{value}")) == field
     }
 
-    expect ask_trial(ann, [fair], past_of("nowhere")).status() == 404
-    expect ask_trial(anonymous(), [fair], past_of(elm)).status() == 401
-    expect trial(ann, [fair], "{past_of(elm)},\"seeds\":null,\"nights\":null").nights == 1
+    expect ask_trial(ann, [sample], past_of("nowhere")).status() == 404
+    expect ask_trial(anonymous(), [sample], past_of(elm)).status() == 401
+    expect trial(ann, [sample], "{past_of(elm)},\"seeds\":null,\"nights\":null").nights == 1
   })
 }
 
@@ -1500,10 +1514,10 @@ test "players who hold trials at once, as a night falls, each get the past as it
   with_server(() => {
     (ann, bob) = (sign_up("ann"), sign_up("bob"))
     cup = host(ann, 2, night_seconds: 1)
-    elm = found(ann, cup, fair)
+    elm = found(ann, cup, "Elm", sample)
     expect ann.post("{cup}/start", "").status() == 200
     wait(each(1900ms, 1998ms, 1999ms, 2000ms, 2100ms))
-    pages = simulate(only: [], () => tasks.map([ann, bob], it => trial(it, [fair], past_of(elm))))
+    pages = simulate(only: [], () => tasks.map([ann, bob], it => trial(it, [sample], past_of(elm))))
 
     wait(1s)
     for page in pages {
@@ -1524,8 +1538,8 @@ data Eve { rules: [Rule; 3], rewrites: Bool, scripts: [Script; 3], visitors: UpT
 fn play_twins(ann: TestClient, eves: [Eve], tried: Str, from_night: Int) -> (Text, Text) {
   (bob, rivals) = (sign_up("bob"), List.filled_by(3, i => sign_up("rival{i}")))
   cup = host(ann, 3, night_seconds: 10)
-  (elm, twin) = (found(ann, cup, "[]"), found(bob, cup, "[]"))
-  for rival in rivals { _ = found(rival, cup, "[]") }
+  (elm, twin) = (found(ann, cup, "Elm", "[]"), found(bob, cup, "Twin", "[]"))
+  for rival in rivals { _ = found(rival, cup, "Town", "[]") }
   expect ann.post("{cup}/start", "").status() == 200
   wait(1s)
   for at, eve in eves {
@@ -1569,7 +1583,7 @@ test "a run on a town's past is what a real town gets that takes those rules fro
     pages = ["/tournaments", elm, "{elm}/nights", "{elm}/nights/3"]
     before = pages.map(path => ann.get(path).body)
 
-    page = trial(ann, [harsh, tried, fair], past_of(elm, kept + 1))
+    page = trial(ann, [stern, tried, sample], past_of(elm, kept + 1))
     run = page.policies[1].runs[0]
     expect run.nights == nights_of(ann, twin) and run.totals() == totals_of(ann, twin)
     expect page.actual == totals_of(ann, elm)
@@ -1588,7 +1602,7 @@ test "a run on fresh luck is what a real town gets, whatever else is in the tria
     alone = trial(ann, [tried], "{rest},\"seeds\":[7]").policies[0].runs[0]
     expect alone.nights == nights and alone.totals() == totals and alone.rank == 1
 
-    crowded = trial(ann, [harsh, tried, fair], "{rest},\"seeds\":[8,7,6]").policies[1].runs[1]
+    crowded = trial(ann, [stern, tried, sample], "{rest},\"seeds\":[8,7,6]").policies[1].runs[1]
     expect crowded.nights == [nights[2]] and crowded.totals() == totals
   })
 }
@@ -1597,12 +1611,12 @@ test "a run on fresh luck is what a real town gets, whatever else is in the tria
 fn Tried.listed_rules(self) -> Text? { @rules.map(rules => json.encode(rules)) }
 
 // Plays five nights, and then runs the scene with Cy, who has no town, the tournament, Elm and Oak.
-// Elm has the sample rules, a pest on night 2 and no rules from night 4. Oak has the harshest.
+// Elm has the sample rules, a pest on night 2 and no rules from night 4. Oak has the harsh ones.
 fn with_elm_and_oak(scene: fn(TestClient, Str, Str, Str)) {
   with_server(() => {
     (ann, bob, cy) = (sign_up("ann"), sign_up("bob"), sign_up("cy"))
     cup = host(ann, 5)
-    (elm, oak) = (found(ann, cup, fair), found(bob, cup, harshest))
+    (elm, oak) = (found(ann, cup, "Elm", sample), found(bob, cup, "Oak", harsh))
     begin(ann, cup)
     wait(1h)
     expect bob.post("{elm}/visitors", pest).int_at("night") == 2
@@ -1615,10 +1629,10 @@ fn with_elm_and_oak(scene: fn(TestClient, Str, Str, Str)) {
 
 test "a policy may take a town's latest rules, and only then does the reply list them" {
   with_elm_and_oak((cy, _, elm, oak) => {
-    tried = trial(cy, [elm, oak, fair], first_seeds(4)).policies
+    tried = trial(cy, [elm, oak, sample], first_seeds(4)).policies
     expect tried.map(it => it.scores())
       == [[2684, 3443, 3282, 4538], [-208, 1492, 2629, 338], [5613, 5009, 6300, 5956]]
-    expect tried.map(it => it.listed_rules()) == ["[]", harshest, none]
+    expect tried.map(it => it.listed_rules()) == ["[]", harsh, none]
     expect tried.map(it => it.name) == ["Plan 0", "Plan 1", "Plan 2"] and tried[2].wins == 4
   })
 }
@@ -1643,15 +1657,15 @@ test "several policies may name one town, and they take nothing of it but its ru
 test "a governor can try their own rules before any night, and as soon as they rewrite them" {
   with_server(() => {
     ann = sign_up("ann")
-    ash = found(ann, host(ann, 5), `[{"when":"refused","other":"good","points":-3}]`)
+    ash = found(ann, host(ann, 5), "Ash", `[{"when":"refused","other":"good","points":-3}]`)
     first = trial(ann, [ash], five_nights).policies[0]
     expect first.scores() == [717]
     expect first.listed_rules() == `[{"when":"refused","other":"good","points":-3,"lasts":3}]`
     expect first.listed_rules() == ann.get(ash).json_at("policies.0.rules")
 
-    expect rewrite(ann, ash, fair).status() == 200
+    expect rewrite(ann, ash, sample).status() == 200
     second = trial(ann, [ash], five_nights).policies[0]
-    expect second.scores() == [793] and second.listed_rules() == fair
+    expect second.scores() == [793] and second.listed_rules() == sample
   })
 }
 
@@ -1660,7 +1674,7 @@ test "a rival's rules can be tried once they've been in force, and no sooner" {
     (ann, bob) = (sign_up("ann"), sign_up("bob"))
     made = ann.post("/tournaments", `{"name":"Cup","nights":5,"night_seconds":3600}`)
     cup = "/tournaments/{made.text_at("id")}"
-    yew = found(bob, cup, harshest)
+    yew = found(bob, cup, "Yew", harsh)
     unplayed = ask_trial(ann, [yew], first_seeds(1))
     expect unplayed.status() == 409 and unplayed.text_at("error") == "not_played"
     expect ask_trial(ann, [yew, "/towns/nowhere"], first_seeds(1)).status() == 404
@@ -1672,9 +1686,9 @@ test "a rival's rules can be tried once they've been in force, and no sooner" {
     expect before.policies[0].scores() == [-208]
 
     // Only Bob gets his rewrite until its night has been played, though Ann is the host.
-    expect rewrite(bob, yew, fair).int_at("from_night") == 3
+    expect rewrite(bob, yew, sample).int_at("from_night") == 3
     his = trial(bob, [yew], first_seeds(1))
-    expect his.policies[0].scores() == [5613] and his.policies[0].listed_rules() == fair
+    expect his.policies[0].scores() == [5613] and his.policies[0].listed_rules() == sample
     wait(58m)
     expect trial(ann, [yew], first_seeds(1)) == before
     wait(2m)
@@ -1725,9 +1739,9 @@ test "a policy that names a town gets the runs that it would with the reply's ru
     (elms, twins) = (json.encode(last.rules), json.encode(rules))
     visitors = json.encode(last.scripts[..last.visitors])
     for rest in [past_of(elm, kept + 1), "\"nights\":3,\"seeds\":[7,8],\"visitors\":{visitors}"] {
-      named = trial(ann, [elm, fair, twin], rest)
+      named = trial(ann, [elm, sample, twin], rest)
       expect named.policies.map(it => it.listed_rules()) == [elms, none, twins]
-      expect trial(ann, [elms, fair, twins], rest)
+      expect trial(ann, [elms, sample, twins], rest)
         == TrialPage { ..named, policies: named.policies.map(it => Tried { ..it, rules: none }) }
     }
   })
@@ -1738,17 +1752,18 @@ test "a rival who names a town as its night falls gets its rules and its past fr
   with_server(() => {
     (ann, bob) = (sign_up("ann"), sign_up("bob"))
     cup = host(ann, 3, night_seconds: 1)
-    elm = found(ann, cup, fair)
+    elm = found(ann, cup, "Elm", sample)
     expect ann.post("{cup}/start", "").status() == 200
     wait(1500ms)
-    expect rewrite(ann, elm, harsh).int_at("from_night") == 2
+    expect rewrite(ann, elm, stern).int_at("from_night") == 2
     wait(each(400ms, 498ms, 499ms, 500ms, 600ms))
     replies = simulate(only: [], () => tasks.map_index(2, i => {
       if i == 0 { rewrite(ann, elm, "[]") } else { ask_trial(bob, [elm, elm], past_of(elm)) }
     }))
 
     is_in_time = replies[0].int_at("from_night") == 2
-    in_force = [fair, if is_in_time { "[]" } else { harsh }, "[]"][replies[1].int_at("nights") - 1]
+    in_force =
+      [sample, if is_in_time { "[]" } else { stern }, "[]"][replies[1].int_at("nights") - 1]
     expect [0, 1].all(i => replies[1].json_at("policies.{i}.rules") == in_force)
   })
 }
@@ -1757,18 +1772,18 @@ test "a rival who names a town as its night falls gets its rules and its past fr
 fn set_up_customer(name: Str) -> Customer {
   (player, rival) = (sign_up(name), sign_up("{name}rival"))
   cup = host(player, 2)
-  (home, away) = (found(player, cup, fair), found(rival, cup, harsh))
+  (home, away) = (found(player, cup, "Home", sample), found(rival, cup, "Away", stern))
   expect visit(player, away).status() == 201
   begin(player, cup)
   wait(1h)
-  expect rewrite(player, home, harsh).status() == 200
+  expect rewrite(player, home, stern).status() == 200
   expect player.get("{home}/nights/1").status() == 200
   expect player.get("{home}/residents/Ada").status() == 200
-  _ = found(player, host(player, 1), fair)
+  _ = found(player, host(player, 1), "Elm", sample)
   expect host_with_seed(player, `"0123456789abcdef0123456789abcdef"`).status() == 201
   luck = `"nights":1,"seeds":[7,"0123456789abcdef0123456789abcdef"]`
-  expect trial(player, [fair], "{luck},\"visitors\":[{pest}]").nights == 1
-  expect trial(player, [fair, home, away], past_of(away, 1)).nights == 1
+  expect trial(player, [sample], "{luck},\"visitors\":[{pest}]").nights == 1
+  expect trial(player, [sample, home, away], past_of(away, 1)).nights == 1
   Customer { people: [player, rival] }
 }
 
@@ -1790,10 +1805,10 @@ test "no sequence of requests breaks a rule" (seed: request_search.Seed) {
   request_search.run(with_server, seed, set_up_customer)
 }
 
-// Ann governs Elm, and has secrets. Bo hosts, and governs Oak.
+// Ann governs Elm, and has secrets. Bob hosts, and governs Oak.
 data Cast {
   ann: TestClient,
-  bo: TestClient,
+  bob: TestClient,
   outsiders: List<TestClient>,
   cup: Text,
   elm: Text,
@@ -1801,10 +1816,10 @@ data Cast {
 }
 
 fn assemble(cup_of: fn(TestClient) -> Text) -> Cast {
-  (ann, bo) = (sign_up("ann"), sign_up("bo"))
-  cup = cup_of(bo)
-  (elm, oak) = (found(ann, cup, fair), found(bo, cup, fair))
-  Cast { ann, bo, outsiders: [bo, sign_up("cy"), anonymous()], cup, elm, oak }
+  (ann, bob) = (sign_up("ann"), sign_up("bob"))
+  cup = cup_of(bob)
+  (elm, oak) = (found(ann, cup, "Elm", sample), found(bob, cup, "Oak", sample))
+  Cast { ann, bob, outsiders: [bob, sign_up("cy"), anonymous()], cup, elm, oak }
 }
 
 fn serve_without_trials() -> u8 {
@@ -1822,12 +1837,12 @@ test "no route tells others of rules that aren't in force yet" {
   is_started = each(false, true)
   two_worlds.run(without_trials, worlds => {
     cast = assemble(player => host(player, 2))
-    if is_started { begin(cast.bo, cast.cup) }
+    if is_started { begin(cast.bob, cast.cup) }
     _ = worlds.secretly_either(
       cast.ann,
       cast.outsiders,
-      () => rewrite(cast.ann, cast.elm, harsh),
-      () => rewrite(cast.ann, cast.elm, fair),
+      () => rewrite(cast.ann, cast.elm, stern),
+      () => rewrite(cast.ann, cast.elm, sample),
     )
     worlds.also_get(["{cast.elm}/nights/1", "{cast.elm}/residents/Ada"])
   })
@@ -1836,7 +1851,7 @@ test "no route tells others of rules that aren't in force yet" {
 // Nobody is shown a script or a drawn seed, not even their owner. But `two_worlds` needs the owner
 // to be able to tell the worlds apart, so in one of them she also rewrites her rules.
 fn Cast.with_tell(self, reply: Reply) -> Reply {
-  expect reply.status() == 201 and rewrite(@ann, @elm, harsh).status() == 200
+  expect reply.status() == 201 and rewrite(@ann, @elm, stern).status() == 200
   reply
 }
 
@@ -1844,7 +1859,7 @@ test "no route tells others the script of a visitor who's still to come" {
   set_time_limit(5m)
   two_worlds.run(without_trials, worlds => {
     cast = assemble(player => host(player, 2))
-    begin(cast.bo, cast.cup)
+    begin(cast.bob, cast.cup)
     _ = worlds.secretly_either(
       cast.ann,
       cast.outsiders,
@@ -1877,7 +1892,7 @@ test "no route tells anything of a drawn seed" {
     )
 
     cup = "/tournaments/{made.text_at("id")}"
-    _ = found(cast.bo, cup, fair)
+    _ = found(cast.bob, cup, "Oak", sample)
     if is_started { begin(cast.ann, cup) }
   })
 }
@@ -1891,15 +1906,15 @@ fn Cast.seen_by_outsiders(self) -> List<Text> {
     + [@elm, @oak].flat_map(town => town_pages.map(page => town + page))
   @outsiders.flat_map(reader => {
     refusals = [
-      rewrite(reader, @elm, fair),
+      rewrite(reader, @elm, sample),
       reader.post("{@oak}/visitors", judge),
-      try_to_found(reader, @cup, fair),
+      try_to_found(reader, @cup, "Yew", sample),
       reader.post("{@cup}/start", ""),
     ]
 
     expect refusals.all(reply => 400 < reply.status() < 500)
     tried = [@elm, @oak].flat_map(town => {
-      [1, 2, 3].map(night => ask_trial(reader, [harsh], past_of(town, night)))
+      [1, 2, 3].map(night => ask_trial(reader, [stern], past_of(town, night)))
         + [past_of(town), five_nights].map(rest => ask_trial(reader, [@elm, @oak], rest))
     })
 
@@ -1913,11 +1928,11 @@ test "before the first night, a trial that names a town tells others nothing of 
   is_started = each(false, true)
   with_server(() => {
     cast = assemble(player => host(player, 2))
-    if is_started { begin(cast.bo, cast.cup) }
-    seen = [fair, harsh, "[]"].map(rules => {
+    if is_started { begin(cast.bob, cast.cup) }
+    seen = [sample, stern, "[]"].map(rules => {
       expect rewrite(cast.ann, cast.elm, rules).status() == 200
 
-      // Bo may try Oak's rules, which mustn't open Elm's to him.
+      // Bob may try Oak's rules, which mustn't open Elm's to him.
       replies = cast.outsiders.map(reader => ask_trial(reader, [cast.oak, cast.elm], five_nights))
       expect replies.map(reply => reply.status()) == [409, 409, 401]
       replies.map(reply => reply.body)
@@ -1931,9 +1946,9 @@ test "between nights too, no page or refusal shows new rules, a coming visitor o
   with_server(() => {
     cast = assemble(player => "/tournaments/{host_drawing(player, drawn_seed).text_at("id")}")
     cy = cast.outsiders[1]
-    _ = found(cy, cast.cup, fair)
-    begin(cast.bo, cast.cup)
-    for rules in [harsh, "[]"] {
+    _ = found(cy, cast.cup, "Ash", sample)
+    begin(cast.bob, cast.cup)
+    for rules in [stern, "[]"] {
       wait(1h)
 
       // Cy's next try is then refused by the code that reads Oak's bookings.
@@ -1947,8 +1962,8 @@ test "between nights too, no page or refusal shows new rules, a coming visitor o
 
     // In the end, all three are out.
     wait(1h)
-    expect cast.bo.get(cast.elm).json_at("policies.2.rules") == "[]"
-    expect cast.bo.get("{cast.oak}/nights/3").json_at("visitors.1.script") == liar
-    expect cast.bo.get(cast.cup).text_at("seed") == drawn_seed
+    expect cast.bob.get(cast.elm).json_at("policies.2.rules") == "[]"
+    expect cast.bob.get("{cast.oak}/nights/3").json_at("visitors.1.script") == liar
+    expect cast.bob.get(cast.cup).text_at("seed") == drawn_seed
   })
 }

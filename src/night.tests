@@ -4,12 +4,13 @@ import ./summary
 
 const empty_inn: Guests = [none; beds]
 
-const fair: Rules = [
+// README.md's sample rules.
+const sample: Rules = [
   Rule { when: :helped, own: none, other: none, points: 1, lasts: 2 },
   Rule { when: :refused, own: none, other: :good, points: -3, lasts: 2 },
 ]
 
-const harsh: Rules = [Rule { when: :refused, own: none, other: none, points: -5, lasts: 14 }]
+const stern: Rules = [Rule { when: :refused, own: none, other: none, points: -5, lasts: 14 }]
 const credulous: Rules = [Rule { when: :was_reported, own: none, other: none, points: -1 }]
 
 fn season(rules: Rules, guests: Guests, seed: Int, nights: Int) -> List<Outcome> {
@@ -51,15 +52,15 @@ test "a town starts with 12 discerners, and 4 of each other strategy" {
   expect followers == if strategy is :discerner { 12 } else { 4 }
 }
 
-test "freeloaders thrive without rules, and helpers under fair ones" {
+test "freeloaders thrive without rules, and helpers under the sample ones" {
   expect percent([], empty_inn, meeting => meeting.choice is :helped) < 55
-  expect percent(fair, empty_inn, meeting => meeting.choice is :helped) > 70
+  expect percent(sample, empty_inn, meeting => meeting.choice is :helped) > 70
 }
 
-test "harsh rules shun the innocent" {
+test "stern rules shun the innocent" {
   expect percent([], empty_inn, meeting => meeting.is_wrongful_shunning) == 0
-  expect percent(fair, empty_inn, meeting => meeting.is_wrongful_shunning) < 5
-  expect percent(harsh, empty_inn, meeting => meeting.is_wrongful_shunning) > 20
+  expect percent(sample, empty_inn, meeting => meeting.is_wrongful_shunning) < 5
+  expect percent(stern, empty_inn, meeting => meeting.is_wrongful_shunning) > 20
 }
 
 test "a liar ruins names only where reports count" {
@@ -68,13 +69,13 @@ test "a liar ruins names only where reports count" {
     .filter(record => record.event is :was_reported(Report { basis: :lie, .. }))
 
   expect lies.size > 5 and lies.all(lie => lie.mark is some(mark) and not mark.is_for_fault)
-  expect season(fair, liars, 1, 1)[0].records
+  expect season(sample, liars, 1, 1)[0].records
     .all(record => { record.event is :was_asked(_) or record.mark is none })
 }
 
 test "a visitor follows their script, and starts it over" {
   guests: Guests = [none, Script { moves: [:help, :refuse, :judge] }, none]
-  theirs = season(harsh, guests, 1, 2)[1].meetings().filter(((who, _)) => not is_resident(who))
+  theirs = season(stern, guests, 1, 2)[1].meetings().filter(((who, _)) => not is_resident(who))
   expect theirs.size == schedule.rounds
   for turn, (who, meeting) in theirs {
     sees_good_name = (meeting.asker_standing >= 0) != meeting.misread_name
@@ -84,7 +85,7 @@ test "a visitor follows their script, and starts it over" {
 }
 
 test "a help costs its giver 1 and brings its asker 5, and only the richer are copied" (seed: u16) {
-  outcome = season(fair, [Script { moves: [:refuse] }, none, none], seed, 1)[0]
+  outcome = season(sample, [Script { moves: [:refuse] }, none, none], seed, 1)[0]
   helps = outcome.meetings().filter(((_, meeting)) => meeting.choice is :helped)
   for seat, earned in outcome.earnings {
     expect earned
@@ -110,7 +111,7 @@ test "residents have the same luck under any rules and visitors" (
   guests: Guests,
   seed: u16,
 ) {
-  (ours, theirs) = (season(rules, guests, seed, 2), season(fair, empty_inn, seed, 2))
+  (ours, theirs) = (season(rules, guests, seed, 2), season(sample, empty_inn, seed, 2))
   expect ours.map(outcome => outcome.luck()) == theirs.map(outcome => outcome.luck())
 }
 
@@ -194,7 +195,7 @@ test "under any rules, a true strategy reaches others only through its owner's c
 }
 
 test "the figures count every shunning that the records call wrongful, even with visitors" {
-  for outcome in season(harsh, [Script { moves: [:refuse] }; beds], 1, 3) {
+  for outcome in season(stern, [Script { moves: [:refuse] }; beds], 1, 3) {
     wrongs = outcome.meetings().filter(((_, meeting)) => meeting.is_wrongful_shunning)
     summed = summary.summarize(Population.new(), outcome)
     expect summed.tally.meetings == 240 and summed.tally.wrongful_shunnings == wrongs.size > 0

@@ -16,11 +16,11 @@ fn hosted_by(host: Str) -> Tournament {
 
 fn town_of(governor: Str) -> Town { Town { tournament: "cup", governor, name: "Elm" } }
 
-// Ann hosts the tournament "cup", in which Bo governs "elm".
+// Ann hosts the tournament "cup", in which Bob governs "elm".
 fn sample() -> State {
   var state = State {}
   state.tournaments.insert("cup", hosted_by("ann"))
-  state.towns.insert("elm", town_of("bo"))
+  state.towns.insert("elm", town_of("bob"))
   state
 }
 
@@ -34,8 +34,8 @@ fn is_allowed(before: State, user_id: Str, make_edit: fn(edit State)) -> Bool {
 }
 
 test "a tournament keeps the terms that its host gave it" {
-  expect is_allowed(sample(), "bo", state => state.tournaments.insert("new", hosted_by("bo")))
-  expect not is_allowed(sample(), "bo", state => state.tournaments.insert("new", hosted_by("ann")))
+  expect is_allowed(sample(), "bob", state => state.tournaments.insert("new", hosted_by("bob")))
+  expect not is_allowed(sample(), "bob", state => state.tournaments.insert("new", hosted_by("ann")))
   expect not is_allowed(sample(), "ann", state => state.tournaments.remove("cup"))
   expect not is_allowed(sample(), "ann", state => {
     _ = state.tournaments.update("cup", cup => { cup.terms.seed = :number(8) })
@@ -43,21 +43,21 @@ test "a tournament keeps the terms that its host gave it" {
 }
 
 test "a new tournament's secret seed has 128 bits, and a stored one keeps its number" {
-  var cup = hosted_by("bo")
+  var cup = hosted_by("bob")
   cup.terms.seed = each(Seed.number(7), :hex("0123456789abcdef0123456789abcdef"))
   cup.terms.is_seed_chosen = each(false, true)
   expect (cup.terms.is_seed_chosen or cup.terms.seed != :number(7))
-    == is_allowed(sample(), "bo", state => state.tournaments.insert("new", cup))
+    == is_allowed(sample(), "bob", state => state.tournaments.insert("new", cup))
 
   var before = State {}
   before.tournaments.insert("cup", cup)
-  expect is_allowed(before, "bo", state => set_phase(edit state, running))
+  expect is_allowed(before, "bob", state => set_phase(edit state, running))
 }
 
 test "a player hosts at most 200 tournaments" {
   count = each(200, 201)
-  expect (count == 200) == is_allowed(sample(), "bo", state => {
-    for i in 0..count { state.tournaments.insert("{i}", hosted_by("bo")) }
+  expect (count == 200) == is_allowed(sample(), "bob", state => {
+    for i in 0..count { state.tournaments.insert("{i}", hosted_by("bob")) }
   })
 }
 
@@ -65,7 +65,7 @@ test "a town stays with its founder, in its tournament" {
   expect is_allowed(sample(), "cy", state => state.towns.insert("oak", town_of("cy")))
   expect not is_allowed(sample(), "ann", state => state.towns.insert("oak", town_of("cy")))
   expect not is_allowed(sample(), "cy", state => state.towns.put("elm", town_of("cy")))
-  expect not is_allowed(sample(), "bo", state => state.towns.remove("elm"))
+  expect not is_allowed(sample(), "bob", state => state.towns.remove("elm"))
 }
 
 test "a new name can't disturb the line that it's on, and a stored one stays as it is" {
@@ -76,7 +76,7 @@ test "a new name can't disturb the line that it's on, and a stored one stays as 
   is_plain = name == "Elm Ash"
   expect is_plain == is_allowed(sample(), "cy", state => state.tournaments.insert("new", cup))
   expect is_plain == is_allowed(sample(), "cy", state => state.towns.insert("oak", town))
-  expect is_plain == is_allowed(sample(), "bo", state => {
+  expect is_plain == is_allowed(sample(), "bob", state => {
     _ = state.towns.update("elm", elm => { elm.name = name })
   })
 
@@ -94,8 +94,8 @@ test "a new name can't disturb the line that it's on, and a stored one stays as 
 test "only a governor writes a town's rules, and only for nights to come" {
   var before = sample()
   _ = before.tournaments.update("cup", cup => { cup.nights_played = 1 })
-  (writer, night) = (each("ann", "bo", ""), each(1, 2))
-  expect (writer == "bo" and night == 2) == is_allowed(before, writer, state => {
+  (writer, night) = (each("ann", "bob", ""), each(1, 2))
+  expect (writer == "bob" and night == 2) == is_allowed(before, writer, state => {
     state.lawbooks.put(("elm", night), Lawbook { rules: [] })
   })
 }
@@ -128,9 +128,9 @@ fn set_phase(edit state: State, phase: Phase) {
 
 test "a tournament is started once, by its host, and ends with its last night" {
   expect is_allowed(sample(), "ann", state => set_phase(edit state, running))
-  expect not is_allowed(sample(), "bo", state => set_phase(edit state, running))
-  expect not is_allowed(sample(), "bo", state => {
-    state.tournaments.insert("new", Tournament { ..hosted_by("bo"), nights_played: 1 })
+  expect not is_allowed(sample(), "bob", state => set_phase(edit state, running))
+  expect not is_allowed(sample(), "bob", state => {
+    state.tournaments.insert("new", Tournament { ..hosted_by("bob"), nights_played: 1 })
   })
 
   var before = sample()
@@ -172,7 +172,7 @@ fn set_helps(edit state: State, helps: Int) {
 test "a town's score is the sum of its nights" {
   var before = sample()
   set_helps(edit before, 10)
-  expect not is_allowed(before, "bo", state => set_helps(edit state, 11))
+  expect not is_allowed(before, "bob", state => set_helps(edit state, 11))
   expect not is_allowed(before, "cy", state => {
     state.towns.insert("oak", Town { ..town_of("cy"), tally: Tally { helps: 1 } })
   })
@@ -201,17 +201,17 @@ fn visit_from(sender: Str) -> Visit { Visit { sender, script: Script { moves: [:
 test "only rivals send visitors, a few each, for the next night" {
   var before = sample()
   for name in ["cy", "di", "ed", "flo"] { before.towns.insert(name, town_of(name)) }
-  before.towns.insert("far", Town { tournament: "another", governor: "bo", name: "Far" })
+  before.towns.insert("far", Town { tournament: "another", governor: "bob", name: "Far" })
 
-  (user, sender) = (each("bo", "cy"), each("elm", "cy", "far"))
+  (user, sender) = (each("bob", "cy"), each("elm", "cy", "far"))
   (night, bed) = (each(0, 1, 2), each(2, 3))
-  expect (user == "bo" and sender == "elm" and night == 1 and bed == 2)
+  expect (user == "bob" and sender == "elm" and night == 1 and bed == 2)
     == is_allowed(before, user, state => {
       state.visits.insert(("cy", night, bed), visit_from(sender))
     })
 
   count = each(3, 4)
-  expect (count == 3) == is_allowed(before, "bo", state => {
+  expect (count == 3) == is_allowed(before, "bob", state => {
     for town in ["cy", "di", "ed", "flo"][..count] {
       state.visits.insert((town, 1, 0), visit_from("elm"))
     }
@@ -223,10 +223,10 @@ test "a night that's been played stays played, with its visitors" {
   before.towns.insert("oak", town_of("cy"))
   before.visits.insert(("oak", 1, 0), visit_from("elm"))
   set_nights_played(edit before, 1)
-  expect is_allowed(before, "bo", state => state.visits.insert(("oak", 2, 0), visit_from("elm")))
+  expect is_allowed(before, "bob", state => state.visits.insert(("oak", 2, 0), visit_from("elm")))
   expect not is_allowed(before, "ann", state => set_nights_played(edit state, 0))
-  expect not is_allowed(before, "bo", state => state.visits.remove(("oak", 1, 0)))
-  expect not is_allowed(before, "bo", state => {
+  expect not is_allowed(before, "bob", state => state.visits.remove(("oak", 1, 0)))
+  expect not is_allowed(before, "bob", state => {
     state.visits.put(("oak", 1, 0), Visit { sender: "elm", script: Script { moves: [:refuse] } })
   })
 }
