@@ -51,14 +51,6 @@ test "a tournament needs a signed-in host and terms in range" {
   })
 }
 
-// The seed is given as JSON.
-fn host_with_seed(player: TestClient, seed: Str) -> Reply {
-  player.post(
-    "/tournaments",
-    "\{\"name\":\"Cup\",\"nights\":5,\"night_seconds\":1,\"seed\":{seed}}",
-  )
-}
-
 test "a chosen seed is a number or 32 lower-case hex digits, and is shown as it was given" {
   with_server(() => {
     ann = sign_up("ann")
@@ -76,17 +68,17 @@ test "a chosen seed is a number or 32 lower-case hex digits, and is shown as it 
       "[7]",
       `{"number":7}`,
     ] {
-      refusal = host_with_seed(ann, seed)
+      refusal = try_to_host(ann, 5, night_seconds: 1, seed: seed)
       expect refusal.status() == 400 and refusal.text_at("field") == "seed"
     }
 
     expect ann.get("/tournaments").int_at("tournaments.size") == 0
     for seed in ["0", "999999999999999", `"00000000000000000000000000000007"`] {
-      made = host_with_seed(ann, seed)
+      made = try_to_host(ann, 5, night_seconds: 1, seed: seed)
       expect made.status() == 201 and made.json_at("seed") == seed
       kill()
       start([])
-      expect ann.get("/tournaments/{made.text_at("id")}").json_at("seed") == seed
+      expect ann.get(cup_path(made)).json_at("seed") == seed
     }
   })
 }
@@ -98,19 +90,46 @@ const sample =
 const harsh = `[{"when":"refused","points":-10,"lasts":14}]`
 const stern = `[{"when":"refused","points":-5,"lasts":14}]`
 
-// Returns the path of a new tournament.
-fn host(player: TestClient, nights: Int, night_seconds: Int = 3600) -> Text {
-  body = json.object().put("name", "Cup").put("nights", nights).put("night_seconds", night_seconds)
-  "/tournaments/{player.post("/tournaments", body.put("seed", 7).finish()).text_at("id")}"
+// Tournaments and towns are passed around as their paths, such as "/towns/ID".
+fn cup_path(made: Reply) -> Text { "/tournaments/{made.text_at("id")}" }
+fn town_path(founded: Reply) -> Text { "/towns/{founded.text_at("id")}" }
+fn id_of(path: Str) -> Text { path.cut_last('/').1 else panic("a path ends with an id") }
+
+// The seed is given as JSON. With none, the server draws one.
+fn try_to_host(
+  player: TestClient,
+  nights: Int,
+  night_seconds: Int = 3600,
+  seed: Str? = "7",
+) -> Reply {
+  terms = "\"name\":\"Cup\",\"nights\":{nights},\"night_seconds\":{night_seconds}"
+  seed_field: Text = if seed is some(given) { ",\"seed\":{given}" } else { "" }
+  player.post("/tournaments", "\{{terms}{seed_field}}")
+}
+
+fn host(player: TestClient, nights: Int, night_seconds: Int = 3600, seed: Str? = "7") -> Text {
+  cup_path(try_to_host(player, nights, night_seconds, seed))
+}
+
+// Decides the seed that the next request draws. That's its first draw of random bytes, and the
+// store makes the later ones.
+fn draw_next(seed: Str) {
+  Random.bytes.answer_next(codec.from_hex(seed) else panic("a drawn seed is in hex"))
+}
+
+// Where a town is in its tournament's page, such as "towns.2".
+fn place_on(page: Reply, town: Str) -> Text {
+  places = List.filled_by(page.int_at("towns.size"), i => "towns.{i}")
+  places.first_where(place => page.text_at("{place}.id") == id_of(town))
+    else panic("the town isn't there")
 }
 
 fn try_to_found(player: TestClient, cup: Str, name: Str, rules: Str) -> Reply {
   player.post("{cup}/towns", "\{\"name\":\"{name}\",\"rules\":{rules}}")
 }
 
-// Returns the path of a new town.
 fn found(player: TestClient, cup: Str, name: Str, rules: Str) -> Text {
-  "/towns/{try_to_found(player, cup, name, rules).text_at("id")}"
+  town_path(try_to_found(player, cup, name, rules))
 }
 
 fn rewrite(player: TestClient, town: Str, rules: Str) -> Reply {
@@ -181,7 +200,7 @@ test "a name is refused for just the control characters, U+2028 to U+202E and U+
       is_control = code is 0..=0x1f | 0x7f..=0x9f | 0x2028..=0x202e | 0x2066..=0x2069
       replies = try_name(ann, cup, "\"a\\u{code.hex(4)}\"")
       expect replies.all(reply => reply.status() == if is_control { 400 } else { 201 })
-      if not is_control { cup = "/tournaments/{replies[0].text_at("id")}" }
+      if not is_control { cup = cup_path(replies[0]) }
     }
   })
 }
@@ -271,7 +290,7 @@ test "a drawn seed is secret until the end, and the newest tournament is listed 
     ann = sign_up("ann")
     older = host(ann, 1)
     wait(1s)
-    cup = "/tournaments/{ann.post("/tournaments", `{"name":"Secret","nights":1}`).text_at("id")}"
+    cup = cup_path(ann.post("/tournaments", `{"name":"Secret","nights":1}`))
     _ = found(ann, cup, "Elm", sample)
     begin(ann, cup)
     first = ann.get("/tournaments?limit=1")
@@ -507,7 +526,7 @@ fn history_of(reader: TestClient, town: Str, rival: Str) -> List<Text> {
   ["nights", "nights/1", "nights/2"].map(page => {
     reply = reader.get("{town}/{page}")
     expect reply.status() == 200
-    reply.body.replace(rival.trim_prefix("/towns/"), "rival")
+    reply.body.replace(id_of(rival), "rival")
   })
 }
 
@@ -666,7 +685,7 @@ test "hex seeds that differ only in their first or last digit have different mee
       `"1123456789abcdef0123456789abcdef"`,
       `"0123456789abcdef0123456789abcdee"`,
     ].map(seed => {
-      cup = "/tournaments/{host_with_seed(ann, seed).text_at("id")}"
+      cup = host(ann, 5, night_seconds: 1, seed: seed)
       elm = found(ann, cup, "Elm", sample)
       begin(ann, cup)
       luck_in(events_of(ann, elm, 1)).map(((asked, asker, _)) => (asked, asker))
@@ -684,7 +703,7 @@ fn found_two_elms(ann: TestClient, bob: TestClient, cup: Str) -> List<Text> {
 test "every scoreboard tells each player which of two Elms is theirs" {
   with_server(() => {
     (ann, bob, cy) = (sign_up("ann"), sign_up("bob"), sign_up("cy"))
-    cup = "/tournaments/{host_with_seed(ann, "7").text_at("id")}"
+    cup = host(ann, 5, night_seconds: 1)
     _ = found_two_elms(ann, bob, cup)
     started = ann.post("{cup}/start", "")
     expect [0, 1].map(i => started.json_at("towns.{i}.yours")) == ["true", "false"]
@@ -706,8 +725,8 @@ test "every scoreboard tells each player which of two Elms is theirs" {
 test "a drawn seed is shown at the end as 32 hex digits, which replay every night" {
   with_server(() => {
     (ann, bob) = (sign_up("ann"), sign_up("bob"))
-    made = ann.post("/tournaments", `{"name":"Cup","nights":5,"night_seconds":1}`)
-    cup = "/tournaments/{made.text_at("id")}"
+    made = try_to_host(ann, 5, night_seconds: 1, seed: none)
+    cup = cup_path(made)
     towns = found_two_elms(ann, bob, cup)
     expect not made.contains("seed") and not ann.post("{cup}/start", "").contains("seed")
     wait(500ms)
@@ -720,9 +739,9 @@ test "a drawn seed is shown at the end as 32 hex digits, which replay every nigh
     digits = ann.get(cup).text_at("seed")
     expect digits.size == 32 and digits.bytes.all(digit => "0123456789abcdef".has(digit))
 
-    remade = host_with_seed(ann, json.quote(digits))
+    remade = try_to_host(ann, 5, night_seconds: 1, seed: json.quote(digits))
     expect remade.text_at("seed") == digits
-    replay = "/tournaments/{remade.text_at("id")}"
+    replay = cup_path(remade)
     twins = found_two_elms(ann, bob, replay)
     begin(ann, replay)
     for i, town in twins {
@@ -759,7 +778,7 @@ test "a returning player finds their towns, the latest first, a page at a time" 
   with_server(() => {
     (ann, bob, cy) = (sign_up("ann"), sign_up("bob"), sign_up("cy"))
     elms = ["7", "null", `"0123456789abcdef0123456789abcdef"`].map(seed => {
-      cup = "/tournaments/{host_with_seed(ann, seed).text_at("id")}"
+      cup = host(ann, 5, night_seconds: 1, seed: seed)
       elm = found_two_elms(ann, bob, cup)[0]
       begin(ann, cup)
       elm
@@ -800,14 +819,11 @@ test "towns come 20 to a page, or from 1 to 100, as tournaments do" {
 }
 
 // What a tournament's page says of one of its towns.
-fn as_on_page(reader: TestClient, cup: Str, id: Str) -> Listed {
+fn as_on_page(reader: TestClient, cup: Str, town: Str) -> Listed {
   page = reader.get(cup)
-  at = List
-      .filled_by(page.int_at("towns.size"), i => "towns.{i}")
-      .first_where(place => page.text_at("{place}.id") == id)
-    else panic("the town isn't there")
+  at = place_on(page, town)
   Listed {
-    id,
+    id: id_of(town),
     name: page.text_at("{at}.name"),
     tournament: page.text_at("id"),
     tournament_name: page.text_at("name"),
@@ -830,7 +846,7 @@ test "whoever founds what, each player's pages have all of their towns and no ot
     players = List.filled_by(3, i => sign_up("player{i}"))
     cups = List.filled_by(3, i => {
       terms = json.object().put("name", "Cup {i}").put("nights", i + 1).put("night_seconds", 2)
-      "/tournaments/{players[0].post("/tournaments", terms.finish()).text_at("id")}"
+      cup_path(players[0].post("/tournaments", terms.finish()))
     })
 
     var founded = List<(Founding, Text)>()
@@ -839,7 +855,7 @@ test "whoever founds what, each player's pages have all of their towns and no ot
       reply = try_to_found(players[one.player], cups[one.cup], "Town {i}", rules)
       is_first = not founded.any(((it, _)) => it.player == one.player and it.cup == one.cup)
       expect reply.status() == if is_first { 201 } else { 409 }
-      if is_first { founded.push((one, reply.text_at("id"))) }
+      if is_first { founded.push((one, town_path(reply))) }
     }
 
     // The first then finishes, the second has had a night, and the third is still open.
@@ -855,7 +871,7 @@ test "whoever founds what, each player's pages have all of their towns and no ot
 
       expect listed == founded.reversed()
         .filter(((one, _)) => one.player == i)
-        .map(((one, id)) => as_on_page(player, cups[one.cup], id))
+        .map(((one, town)) => as_on_page(player, cups[one.cup], town))
     }
   })
 }
@@ -868,9 +884,9 @@ test "all 128 bits of a drawn seed come from the system, afresh for each tournam
     ann = sign_up("ann")
     for bits in draws {
       Random.bytes.answer_next(bits)
-      made = ann.post("/tournaments", `{"name":"Cup","nights":1,"night_seconds":1}`)
+      made = try_to_host(ann, 1, night_seconds: 1, seed: none)
       expect made.status() == 201
-      cup = "/tournaments/{made.text_at("id")}"
+      cup = cup_path(made)
       _ = found(ann, cup, "Elm", "[]")
       expect ann.post("{cup}/start", "").status() == 200
       wait(2s)
@@ -1320,10 +1336,10 @@ test "real tournaments, towns and visitors take null for what may be left out" {
     expect made.status() == 201 and not made.contains("seed")
     expect made.int_at("nights") == 30 and made.int_at("night_seconds") == 86_400
 
-    cup = "/tournaments/{made.text_at("id")}"
+    cup = cup_path(made)
     founded = try_to_found(ann, cup, "Elm", null_lasts)
     expect founded.status() == 201 and founded.int_at("policies.0.rules.0.lasts") == 3
-    elm = "/towns/{founded.text_at("id")}"
+    elm = town_path(founded)
     rewritten = rewrite(ann, elm, null_lasts)
     expect rewritten.status() == 200 and rewritten.int_at("rules.0.lasts") == 3
 
@@ -1338,7 +1354,7 @@ test "real tournaments, towns and visitors take null for what may be left out" {
 
 // The fields that ask for a trial on a town's past.
 fn past_of(town: Str, from_night: Int? = none) -> Text {
-  field = "\"town\":\"{town.trim_prefix("/towns/")}\""
+  field = "\"town\":\"{id_of(town)}\""
   if from_night is some(night) { "{field},\"from_night\":{night}" } else { field }
 }
 
@@ -1390,9 +1406,8 @@ test "anyone can try policies on a town's past, from any night that it has playe
 test "a trial on a running town with a secret seed shows nothing that's still to come" {
   with_server(() => {
     (ann, bob) = (sign_up("ann"), sign_up("bob"))
-    Random.bytes.answer_next(codec.from_hex(drawn_seed) else panic("a drawn seed is in hex"))
-    made = ann.post("/tournaments", `{"name":"Cup","nights":5,"night_seconds":3600}`)
-    cup = "/tournaments/{made.text_at("id")}"
+    draw_next(drawn_seed)
+    cup = host(ann, 5, seed: none)
     elm = found_two_elms(ann, bob, cup)[0]
     unplayed = ask_trial(bob, [sample], past_of(elm))
     expect unplayed.status() == 409 and unplayed.text_at("error") == "not_played"
@@ -1502,7 +1517,7 @@ test "a trial is on either seeds or a town, and takes only the fields that go wi
       expect bad_field(ask_trial(ann, [sample], "{past_of(elm)},\"{field}\":{value}")) == field
     }
 
-    expect ask_trial(ann, [sample], past_of("nowhere")).status() == 404
+    expect ask_trial(ann, [sample], past_of("/towns/nowhere")).status() == 404
     expect ask_trial(anonymous(), [sample], past_of(elm)).status() == 401
     expect trial(ann, [sample], "{past_of(elm)},\"seeds\":null,\"nights\":null").nights == 1
   })
@@ -1563,12 +1578,8 @@ fn play_twins(ann: TestClient, eves: [Eve], tried: Str, from_night: Int) -> (Tex
 }
 
 fn totals_of(reader: TestClient, town: Str) -> Totals {
-  cup = reader.get("/tournaments/{reader.get(town).text_at("tournament")}")
-  place = List
-      .filled_by(cup.int_at("towns.size"), i => "towns.{i}")
-      .first_where(it => town.ends_with(cup.text_at("{it}.id")))
-    else panic("the town isn't there")
-  json.decode<Totals>(cup.json_at(place))
+  page = reader.get("/tournaments/{reader.get(town).text_at("tournament")}")
+  json.decode<Totals>(page.json_at(place_on(page, town)))
 }
 
 test "a run on a town's past is what a real town gets that takes those rules from that night" (
@@ -1672,8 +1683,7 @@ test "a governor can try their own rules before any night, and as soon as they r
 test "a rival's rules can be tried once they've been in force, and no sooner" {
   with_server(() => {
     (ann, bob) = (sign_up("ann"), sign_up("bob"))
-    made = ann.post("/tournaments", `{"name":"Cup","nights":5,"night_seconds":3600}`)
-    cup = "/tournaments/{made.text_at("id")}"
+    cup = host(ann, 5, seed: none)
     yew = found(bob, cup, "Yew", harsh)
     unplayed = ask_trial(ann, [yew], first_seeds(1))
     expect unplayed.status() == 409 and unplayed.text_at("error") == "not_played"
@@ -1715,7 +1725,7 @@ test "a policy has exactly one of rules and rules_of, which has to be a town" {
     expect ask_with_second(cy, [`"rules":[]`, `"rules_of":null`]).body
       == ask_with_second(cy, [`"rules":[]`]).body
 
-    for id in ["nowhere", "", cup.trim_prefix("/tournaments/")] {
+    for id in ["nowhere", "", id_of(cup)] {
       expect ask_with_second(cy, ["\"rules_of\":\"{id}\""]).status() == 404
       expect ask_trial(cy, ["/towns/{id}"], past_of(elm)).status() == 404
     }
@@ -1780,8 +1790,9 @@ fn set_up_customer(name: Str) -> Customer {
   expect player.get("{home}/nights/1").status() == 200
   expect player.get("{home}/residents/Ada").status() == 200
   _ = found(player, host(player, 1), "Elm", sample)
-  expect host_with_seed(player, `"0123456789abcdef0123456789abcdef"`).status() == 201
-  luck = `"nights":1,"seeds":[7,"0123456789abcdef0123456789abcdef"]`
+  hex_seed = `"0123456789abcdef0123456789abcdef"`
+  expect try_to_host(player, 5, night_seconds: 1, seed: hex_seed).status() == 201
+  luck = "\"nights\":1,\"seeds\":[7,{hex_seed}]"
   expect trial(player, [sample], "{luck},\"visitors\":[{pest}]").nights == 1
   expect trial(player, [sample, home, away], past_of(away, 1)).nights == 1
   Customer { people: [player, rival] }
@@ -1873,12 +1884,6 @@ test "no route tells others the script of a visitor who's still to come" {
 
 const drawn_seed = "9b7c5d3e1f0a2b4c6d8e9f7a5b3c1d0e"
 
-// The seed is the request's first draw of random bytes. The store makes the later ones.
-fn host_drawing(player: TestClient, seed: Str) -> Reply {
-  Random.bytes.answer_next(codec.from_hex(seed) else panic("a drawn seed is in hex"))
-  player.post("/tournaments", `{"name":"Secret","nights":3,"night_seconds":3600}`)
-}
-
 test "no route tells anything of a drawn seed" {
   set_time_limit(5m)
   is_started = each(false, true)
@@ -1887,11 +1892,17 @@ test "no route tells anything of a drawn seed" {
     made = worlds.secretly_either(
       cast.ann,
       cast.outsiders,
-      () => host_drawing(cast.ann, "00000000000000000000000000000001"),
-      () => cast.with_tell(host_drawing(cast.ann, drawn_seed)),
+      () => {
+        draw_next("00000000000000000000000000000001")
+        try_to_host(cast.ann, 3, seed: none)
+      },
+      () => {
+        draw_next(drawn_seed)
+        cast.with_tell(try_to_host(cast.ann, 3, seed: none))
+      },
     )
 
-    cup = "/tournaments/{made.text_at("id")}"
+    cup = cup_path(made)
     _ = found(cast.bob, cup, "Oak", sample)
     if is_started { begin(cast.ann, cup) }
   })
@@ -1944,7 +1955,11 @@ test "before the first night, a trial that names a town tells others nothing of 
 
 test "between nights too, no page or refusal shows new rules, a coming visitor or the drawn seed" {
   with_server(() => {
-    cast = assemble(player => "/tournaments/{host_drawing(player, drawn_seed).text_at("id")}")
+    cast = assemble(player => {
+      draw_next(drawn_seed)
+      host(player, 3, seed: none)
+    })
+
     cy = cast.outsiders[1]
     _ = found(cy, cast.cup, "Ash", sample)
     begin(cast.bob, cast.cup)
