@@ -14,14 +14,15 @@ import ./schedule
 import ./script { Script }
 import ./seats { name_of }
 import ./stories { Story }
+import ./scenes/helpers {
+  ask_trial, bad_field, begin, cup_path, draw_next, drawn_seed, Eve, events_of, Figures,
+  first_seeds, five_nights, found, found_two_elms, harsh, host, id_of, is_among_residents,
+  is_meeting, liar, nights_of, OfThree, past_of, pest, place_on, play_twins, rewrite, rules_field,
+  sample, sign_up, stern, Totals, totals_of, town_path, trial, TrialPage, Tried, try_to_found,
+  try_to_host, Victim, visit, with_server,
+}
 
 with scenarios
-
-fn with_server(scene: fn()) { scenarios.run(main, scene) }
-
-fn sign_up(name: Str) -> TestClient {
-  as_user(name).with_login(anonymous().post("/join", "name={name}&password={name}+password", :form))
-}
 
 test "a tournament has 30 daily nights and a secret seed, unless its host says otherwise" {
   with_server(() => {
@@ -81,59 +82,6 @@ test "a chosen seed is a number or 32 lower-case hex digits, and is shown as it 
       expect ann.get(cup_path(made)).json_at("seed") == seed
     }
   })
-}
-
-// README.md's sample rules and its harsh ones, and some that are half as harsh.
-const sample =
-  `[{"when":"helped","points":1,"lasts":2},{"when":"refused","other":"good","points":-3,"lasts":2}]`
-
-const harsh = `[{"when":"refused","points":-10,"lasts":14}]`
-const stern = `[{"when":"refused","points":-5,"lasts":14}]`
-
-// Tournaments and towns are passed around as their paths, such as "/towns/ID".
-fn cup_path(made: Reply) -> Text { "/tournaments/{made.text_at("id")}" }
-fn town_path(founded: Reply) -> Text { "/towns/{founded.text_at("id")}" }
-fn id_of(path: Str) -> Text { path.cut_last('/').1 else panic("a path ends with an id") }
-
-// The seed is given as JSON. With none, the server draws one.
-fn try_to_host(
-  player: TestClient,
-  nights: Int,
-  night_seconds: Int = 3600,
-  seed: Str? = "7",
-) -> Reply {
-  terms = "\"name\":\"Cup\",\"nights\":{nights},\"night_seconds\":{night_seconds}"
-  seed_field: Text = if seed is some(given) { ",\"seed\":{given}" } else { "" }
-  player.post("/tournaments", "\{{terms}{seed_field}}")
-}
-
-fn host(player: TestClient, nights: Int, night_seconds: Int = 3600, seed: Str? = "7") -> Text {
-  cup_path(try_to_host(player, nights, night_seconds, seed))
-}
-
-// Decides the seed that the next request draws. That's its first draw of random bytes, and the
-// store makes the later ones.
-fn draw_next(seed: Str) {
-  Random.bytes.answer_next(codec.from_hex(seed) else panic("a drawn seed is in hex"))
-}
-
-// Where a town is in its tournament's page, such as "towns.2".
-fn place_on(page: Reply, town: Str) -> Text {
-  places = List.filled_by(page.int_at("towns.size"), i => "towns.{i}")
-  places.first_where(place => page.text_at("{place}.id") == id_of(town))
-    else panic("the town isn't there")
-}
-
-fn try_to_found(player: TestClient, cup: Str, name: Str, rules: Str) -> Reply {
-  player.post("{cup}/towns", "\{\"name\":\"{name}\",\"rules\":{rules}}")
-}
-
-fn found(player: TestClient, cup: Str, name: Str, rules: Str) -> Text {
-  town_path(try_to_found(player, cup, name, rules))
-}
-
-fn rewrite(player: TestClient, town: Str, rules: Str) -> Reply {
-  player.put("{town}/rules", "\{\"rules\":{rules}}")
 }
 
 test "only a governor can write a town's rules, or see those that aren't in force yet" {
@@ -226,12 +174,6 @@ test "a tournament has room for 12 towns" {
         == if i <= 12 { 201 } else { 409 }
     }
   })
-}
-
-// Starts a tournament, and waits a minute, so that each whole hour from now is just after a night.
-fn begin(player: TestClient, cup: Str) {
-  expect player.post("{cup}/start", "").status() == 200
-  wait(1m)
 }
 
 test "only its host starts a tournament, once, and nobody enters after that" {
@@ -517,10 +459,6 @@ test "/healthz fails just while some tournament's page has a night that's over 1
   })
 }
 
-const liar = `{"moves":["help","refuse"],"reports":"everyone"}`
-
-fn visit(player: TestClient, town: Str) -> Reply { player.post("{town}/visitors", liar) }
-
 // All that's shown of a town's two nights. A rival's id is the one thing that a replay changes.
 fn history_of(reader: TestClient, town: Str, rival: Str) -> List<Text> {
   ["nights", "nights/1", "nights/2"].map(page => {
@@ -608,10 +546,6 @@ test "a lying visitor hurts a town that believes every report" {
   })
 }
 
-fn events_of(reader: TestClient, town: Str, night: Int) -> List<Story> {
-  json.decode<List<Story>>(reader.get("{town}/nights/{night}").json_at("events"))
-}
-
 test "each visitor follows the script that's shown for their bed, and stays one night" {
   with_server(() => {
     (ann, bob, cy) = (sign_up("ann"), sign_up("bob"), sign_up("cy"))
@@ -668,7 +602,7 @@ test "rules and a visitor that arrive just as a night falls count from the night
 fn luck_in(told: [Story]) -> List<(Text, Text, List<Bool>)> {
   told.filter_map(story => {
     other = try story.other
-    if not story.is_among_residents() { return none }
+    if not is_among_residents(story) { return none }
     (
       story.who,
       other,
@@ -693,11 +627,6 @@ test "hex seeds that differ only in their first or last digit have different mee
 
     expect Set.of(first_nights).size == 3
   })
-}
-
-// Ann founds Elm with the sample rules, and Bob founds Elm with none. Returns the towns' paths.
-fn found_two_elms(ann: TestClient, bob: TestClient, cup: Str) -> List<Text> {
-  [found(ann, cup, "Elm", sample), found(bob, cup, "Elm", "[]")]
 }
 
 test "every scoreboard tells each player which of two Elms is theirs" {
@@ -834,7 +763,6 @@ fn as_on_page(reader: TestClient, cup: Str, town: Str) -> Listed {
   }
 }
 
-type OfThree = Int where 0 <= it < 3
 data Founding { player: OfThree, cup: OfThree, is_stern: Bool }
 
 test "whoever founds what, each player's pages have all of their towns and no others" (
@@ -1024,25 +952,11 @@ data Person is Json {
   times_wrongly_shunned: Int,
 }
 
-data Victim is Json { name: Text, times: Int }
-data Followers is Json { strategy: Text, residents: Int, earned: Int }
-
-data Figures is Json {
-  night: Int,
-  score: Int,
-  cooperation_rate: F64,
-  wrongly_shunned: List<Victim>,
-  strategies: List<Followers>,
-}
-
 data NightPage is Json { overview: Figures, residents: List<Person>, events: List<Story> }
 data PersonsNight is Json { night: Int, resident: Person, events: List<Story> }
 
-fn Story.is_meeting(self) -> Bool { @kind is "helped" | "refused" | "unwitnessed" }
 fn Story.is_help(self) -> Bool { @text.starts_with("{@who} helped") }
-fn Story.is_request_by(self, name: Str) -> Bool { @is_meeting() and @other == some(name) }
-
-fn Story.is_among_residents(self) -> Bool { @is_meeting() and not @text.contains("Visitor") }
+fn Story.is_request_by(self, name: Str) -> Bool { is_meeting(self) and @other == some(name) }
 
 // Plays three nights in a town that has a lying visitor on each, and then runs the audit.
 fn with_three_nights(audit: fn(TestClient, Str, Str, [NightPage])) {
@@ -1094,7 +1008,7 @@ test "each night's overview and the scoreboard add up the residents, and leave o
   with_three_nights((reader, cup, town, pages) => {
     var all_helps = 0, all_wrongs = 0
     for i, NightPage { overview, residents, events } in pages {
-      helps = events.count(story => story.is_among_residents() and story.is_help())
+      helps = events.count(story => is_among_residents(story) and story.is_help())
       wrongs = residents.sum(person => person.times_wrongly_shunned)
       expect overview.night == i + 1 and overview.score == helps - wrongs
       expect (overview.cooperation_rate - F64(helps) / 240.0).abs() < 0.00051
@@ -1139,55 +1053,6 @@ test "a resident's history has just their own events, and the times that they as
     }
   })
 }
-
-// A trial's reply, written apart from the types that it's built from.
-data Totals is Json { score: Int, cooperation_rate: F64, wrongful_shunnings: Int }
-
-data TriedRun is Json {
-  score: Int,
-  cooperation_rate: F64,
-  wrongful_shunnings: Int,
-  rank: Int,
-  nights: List<Figures>,
-}
-
-data Tried is Json {
-  name: Text,
-  rules: json.RawJson?,
-  runs: List<TriedRun>,
-  mean_score: F64,
-  lowest_score: Int,
-  highest_score: Int,
-  wins: Int,
-}
-
-data TrialPage is Json { nights: Int, policies: List<Tried>, actual: Totals? }
-
-fn Tried.scores(self) -> List<Int> { @runs.map(run => run.score) }
-fn Tried.ranks(self) -> List<Int> { @runs.map(run => run.rank) }
-
-const pest = `{"moves":["refuse"],"reports":"everyone"}`
-
-// The field that gives a policy its rules, which are either written out or a town's path.
-fn rules_field(source: Str) -> Text {
-  id = source.strip_prefix("/towns/") else return "\"rules\":{source}"
-  "\"rules_of\":\"{id}\""
-}
-
-// Each policy is given as for `rules_field`, and named for its place. `rest` has the other fields.
-fn ask_trial(player: TestClient, policies: [Str], rest: Str) -> Reply {
-  listed = List.filled_by(policies.size, i => "\{\"name\":\"Plan {i}\",{rules_field(policies[i])}}")
-  fields = ["\"policies\":[{listed.join(",")}]", "{rest}"].filter(field => not field.is_empty())
-  player.post("/trials", "\{{fields.join(",")}}")
-}
-
-fn trial(player: TestClient, policies: [Str], rest: Str) -> TrialPage {
-  reply = ask_trial(player, policies, rest)
-  expect reply.status() == 200
-  json.decode_strict<TrialPage>(reply.body)
-}
-
-fn first_seeds(count: Size) -> Text { "\"seeds\":{json.encode(List.filled_by(count, i => i + 1))}" }
 
 test "a trial compares policies over several seeds, and leaves nothing behind" {
   with_server(() => {
@@ -1235,12 +1100,6 @@ test "a trial's visitors come every night, and a trial on one seed lists every n
       == [(1, 149), (2, 147), (3, 160), (4, 184), (5, 212)]
     expect tried[1].scores() == [949]
   })
-}
-
-// Returns the field that a 400 names.
-fn bad_field(reply: Reply) -> Text {
-  expect reply.status() == 400
-  reply.text_at("field")
 }
 
 // Tries a name as `try_name` does, and then for a trial's first policy.
@@ -1350,24 +1209,6 @@ test "real tournaments, towns and visitors take null for what may be left out" {
     expect ann.get("{elm}/nights/1").text_at("visitors.0.script.reports") == "nobody"
     expect not events_of(ann, elm, 1).any(it => it.who == "Visitor-1" and it.kind == "made_report")
   })
-}
-
-// The fields that ask for a trial on a town's past.
-fn past_of(town: Str, from_night: Int? = none) -> Text {
-  field = "\"town\":\"{id_of(town)}\""
-  if from_night is some(night) { "{field},\"from_night\":{night}" } else { field }
-}
-
-fn nights_of(reader: TestClient, town: Str) -> List<Figures> {
-  json.decode_strict<List<Figures>>(reader.get("{town}/nights").json_at("nights"))
-}
-
-fn TriedRun.totals(self) -> Totals {
-  Totals {
-    score: @score,
-    cooperation_rate: @cooperation_rate,
-    wrongful_shunnings: @wrongful_shunnings,
-  }
 }
 
 test "anyone can try policies on a town's past, from any night that it has played" {
@@ -1542,46 +1383,6 @@ test "players who hold trials at once, as a night falls, each get the past as it
   })
 }
 
-type UpToThree = Int where 0 <= it <= 3
-
-// What's done to a town before one of its nights.
-data Eve { rules: [Rule; 3], rewrites: Bool, scripts: [Script; 3], visitors: UpToThree }
-
-// Plays a tournament of three nights. Ann's town has the first eve's rules and then its rewrites,
-// and Bob's follows it until `from_night`, when it takes the tried rules for good. Both get the
-// same visitors. Returns their paths.
-fn play_twins(ann: TestClient, eves: [Eve], tried: Str, from_night: Int) -> (Text, Text) {
-  (bob, rivals) = (sign_up("bob"), List.filled_by(3, i => sign_up("rival{i}")))
-  cup = host(ann, 3, night_seconds: 10)
-  (elm, twin) = (found(ann, cup, "Elm", "[]"), found(bob, cup, "Twin", "[]"))
-  for rival in rivals { _ = found(rival, cup, "Town", "[]") }
-  expect ann.post("{cup}/start", "").status() == 200
-  wait(1s)
-  for at, eve in eves {
-    if at == 0 or eve.rewrites {
-      rules = json.encode(eve.rules)
-      expect rewrite(ann, elm, rules).int_at("from_night") == at + 1
-      if at + 1 < from_night { expect rewrite(bob, twin, rules).status() == 200 }
-    }
-
-    if at + 1 == from_night { expect rewrite(bob, twin, tried).status() == 200 }
-    for bed, script in eve.scripts[..eve.visitors] {
-      for town in [elm, twin] {
-        expect rivals[bed].post("{town}/visitors", json.encode(script)).int_at("night") == at + 1
-      }
-    }
-
-    wait(10s)
-  }
-
-  (elm, twin)
-}
-
-fn totals_of(reader: TestClient, town: Str) -> Totals {
-  page = reader.get("/tournaments/{reader.get(town).text_at("tournament")}")
-  json.decode<Totals>(page.json_at(place_on(page, town)))
-}
-
 test "a run on a town's past is what a real town gets that takes those rules from that night" (
   eves: [Eve; 3],
   rules: [Rule; 3],
@@ -1655,8 +1456,6 @@ test "a town's rules can be tried on its own past, or on another's" {
     expect trial(cy, [elm, oak], past_of(elm, 3)).policies.map(it => it.scores()) == [[857], [536]]
   })
 }
-
-const five_nights = `"nights":5,"seeds":[7]`
 
 test "several policies may name one town, and they take nothing of it but its rules" {
   with_elm_and_oak((cy, _, elm, _) => {
@@ -1881,8 +1680,6 @@ test "no route tells others the script of a visitor who's still to come" {
     worlds.also_get(["{cast.oak}/nights/1", "{cast.oak}/residents/Ada"])
   })
 }
-
-const drawn_seed = "9b7c5d3e1f0a2b4c6d8e9f7a5b3c1d0e"
 
 test "no route tells anything of a drawn seed" {
   set_time_limit(5m)
