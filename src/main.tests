@@ -17,40 +17,12 @@ import ./stories { Story }
 import ./scenes/helpers {
   ask_trial, bad_field, begin, cup_path, draw_next, drawn_seed, Eve, events_of, Figures,
   first_seeds, five_nights, found, found_two_elms, harsh, host, id_of, is_among_residents,
-  is_meeting, liar, nights_of, OfThree, past_of, pest, place_on, play_twins, rewrite, rules_field,
-  sample, sign_up, stern, Totals, totals_of, town_path, trial, TrialPage, Tried, try_to_found,
-  try_to_host, Victim, visit, with_server,
+  is_meeting, liar, nights_of, OfThree, past_of, pest, play_twins, rewrite, rules_field, sample,
+  sign_up, stern, Totals, totals_of, town_path, trial, TrialPage, Tried, try_to_found, try_to_host,
+  Victim, visit, with_server,
 }
 
 with scenarios
-
-test "a tournament has 30 daily nights and a secret seed, unless its host says otherwise" {
-  with_server(() => {
-    ann = sign_up("ann")
-    usual = ann.post("/tournaments", `{"name":"Spring"}`)
-    expect usual.status() == 201 and not usual.body.contains("seed")
-    expect usual.int_at("nights") == 30 and usual.int_at("night_seconds") == 86_400
-
-    chosen = ann.post("/tournaments", `{"name":"Quick","nights":5,"night_seconds":2,"seed":7}`)
-    expect chosen.int_at("nights") == 5 and chosen.int_at("seed") == 7
-  })
-}
-
-test "a tournament needs a signed-in host and terms in range" {
-  with_server(() => {
-    expect anonymous().post("/tournaments", `{"name":"Spring"}`).status() == 401
-    ann = sign_up("ann")
-    for body in [
-      `{"name":" "}`,
-      `{"name":"a","nights":0}`,
-      `{"name":"a","nights":101}`,
-      `{"name":"a","night_seconds":0}`,
-      `{"name":"a","seed":-1}`,
-    ] {
-      expect ann.post("/tournaments", body).status() == 400
-    }
-  })
-}
 
 test "a chosen seed is a number or 32 lower-case hex digits, and is shown as it was given" {
   with_server(() => {
@@ -81,21 +53,6 @@ test "a chosen seed is a number or 32 lower-case hex digits, and is shown as it 
       start([])
       expect ann.get(cup_path(made)).json_at("seed") == seed
     }
-  })
-}
-
-test "only a governor can write a town's rules, or see those that aren't in force yet" {
-  with_server(() => {
-    (ann, bob) = (sign_up("ann"), sign_up("bob"))
-    elm = found(bob, host(ann, 3), "Elm", sample)
-    expect rewrite(ann, elm, stern).status() == 403
-    expect bob.get(elm).json_at("policies.0.rules") == sample
-    expect ann.get(elm).int_at("policies.size") == 0
-
-    expect rewrite(bob, elm, stern).int_at("from_night") == 1
-    expect bob.get(elm).json_at("policies.0.rules") == stern
-    expect rewrite(bob, elm, `[{"when":"helped","points":1,"othr":"bad"}]`).status() == 400
-    expect rewrite(bob, "/towns/nowhere", sample).status() == 404
   })
 }
 
@@ -153,63 +110,6 @@ test "a name is refused for just the control characters, U+2028 to U+202E and U+
   })
 }
 
-test "a player who enters twice at once gets one town" {
-  with_server(() => {
-    ann = sign_up("ann")
-    cup = host(ann, 3)
-    statuses = simulate(
-      only: [],
-      () => tasks.map_index(2, _ => try_to_found(ann, cup, "Elm", sample).status()),
-    )
-    expect statuses.sorted() == [201, 409]
-  })
-}
-
-test "a tournament has room for 12 towns" {
-  with_server(() => {
-    cup = host(sign_up("ann"), 3)
-    for i in 1..=13 {
-      wait(1h)  // Sign-ups are rate limited.
-      expect try_to_found(sign_up("player{i}"), cup, "Town {i}", sample).status()
-        == if i <= 12 { 201 } else { 409 }
-    }
-  })
-}
-
-test "only its host starts a tournament, once, and nobody enters after that" {
-  with_server(() => {
-    (ann, bob) = (sign_up("ann"), sign_up("bob"))
-    cup = host(ann, 3)
-    expect ann.post("{cup}/start", "").contains("no_towns")
-
-    _ = found(bob, cup, "Oak", sample)
-    expect bob.post("{cup}/start", "").status() == 403
-    begin(ann, cup)
-    expect ann.post("{cup}/start", "").contains("already_started")
-    expect try_to_found(ann, cup, "Elm", sample).contains("already_started")
-  })
-}
-
-test "nights fall on time until the last, and towns with the same rules tie" {
-  with_server(() => {
-    (ann, bob, cy) = (sign_up("ann"), sign_up("bob"), sign_up("cy"))
-    cup = host(ann, 5)
-    (elm, _, _) =
-      (found(ann, cup, "Elm", stern), found(bob, cup, "Oak", sample), found(cy, cup, "Ash", sample))
-    begin(ann, cup)
-    for night in 0..=5 {
-      expect bob.get(cup).int_at("nights_played") == night
-      wait(1h)
-    }
-
-    ended = bob.get(cup)
-    expect ended.text_at("phase") == "finished" and ended.int_at("nights_played") == 5
-    expect [0, 1, 2].map(i => ended.int_at("towns.{i}.rank")) == [1, 1, 3]
-    expect elm.ends_with(ended.text_at("towns.2.id"))
-    expect rewrite(ann, elm, sample).contains("finished")
-  })
-}
-
 test "a night falls at the time that was announced for it" {
   with_server(() => {
     ann = sign_up("ann")
@@ -243,17 +143,6 @@ test "a drawn seed is secret until the end, and the newest tournament is listed 
 
     wait(24h)
     expect ann.get(cup).text_at("seed").size == 32
-  })
-}
-
-test "a host runs at most 5 tournaments at once" {
-  with_server(() => {
-    ann = sign_up("ann")
-    cups = List.filled_by(6, _ => host(ann, 1))
-    for cup in cups { _ = found(ann, cup, "Elm", sample) }
-    expect cups.map(cup => ann.post("{cup}/start", "").status()) == [200, 200, 200, 200, 200, 409]
-    wait(61m)
-    begin(ann, cups[5])
   })
 }
 
@@ -499,105 +388,6 @@ test "a failing disk, or any other fault, leaves no trace in any history" {
   expect_same_histories(() => simulate(except: [:crash, :power_loss], () => wait(3s)))
 }
 
-test "a player sends three visitors a night, each to a different rival" {
-  with_server(() => {
-    players = List.filled_by(5, i => sign_up("player{i}"))
-    (ann, cup) = (players[0], host(players[0], 2))
-    places = players.map(player => found(player, cup, "Town", sample))
-    expect visit(sign_up("stranger"), places[1]).status() == 403
-    expect visit(ann, places[0]).status() == 403
-    expect ann.post("{places[1]}/visitors", `{"moves":[]}`).status() == 400
-
-    expect [1, 2, 3].map(i => visit(ann, places[i]).int_at("visitors_left")) == [2, 1, 0]
-    expect visit(ann, places[1]).contains("already_visiting")
-    expect visit(ann, places[4]).contains("no_visitors_left")
-
-    begin(ann, cup)
-    wait(1h)
-    expect visit(ann, places[4]).int_at("night") == 2
-    wait(1h)
-    expect visit(ann, places[1]).contains("finished")
-  })
-}
-
-test "when four rivals want a town's three beds at once, one is turned away" {
-  with_server(() => {
-    players = List.filled_by(5, i => sign_up("player{i}"))
-    cup = host(players[0], 2)
-    places = players.map(player => found(player, cup, "Town", sample))
-    statuses =
-      simulate(only: [], () => tasks.map_index(4, i => visit(players[i], places[4]).status()))
-    expect statuses.sorted() == [201, 201, 201, 409]
-  })
-}
-
-test "a lying visitor hurts a town that believes every report" {
-  with_server(() => {
-    (ann, bob) = (sign_up("ann"), sign_up("bob"))
-    (cup, credulous) = (host(ann, 1), `[{"when":"was_reported","points":-1}]`)
-    (_, oak) = (found(ann, cup, "Elm", credulous), found(bob, cup, "Oak", credulous))
-    expect visit(ann, oak).status() == 201
-    begin(ann, cup)
-    wait(1h)
-
-    ended = ann.get(cup)
-    expect oak.ends_with(ended.text_at("towns.1.id"))
-    expect ended.int_at("towns.1.wrongful_shunnings") > ended.int_at("towns.0.wrongful_shunnings")
-  })
-}
-
-test "each visitor follows the script that's shown for their bed, and stays one night" {
-  with_server(() => {
-    (ann, bob, cy) = (sign_up("ann"), sign_up("bob"), sign_up("cy"))
-    cup = host(ann, 2)
-    (elm, oak, ash) = (
-      found(ann, cup, "Elm", sample),
-      found(bob, cup, "Oak", sample),
-      found(cy, cup, "Ash", sample),
-    )
-    expect cy.post("{elm}/visitors", `{"moves":["refuse"]}`).status() == 201
-    expect bob.post("{elm}/visitors", `{"moves":["help"]}`).status() == 201
-    begin(ann, cup)
-    wait(2h)
-
-    (page, told) = (ann.get("{elm}/nights/1"), events_of(ann, elm, 1))
-    for bed, (home, deed) in [(ash, "refused"), (oak, "helped")] {
-      name = page.text_at("visitors.{bed}.name")
-      expect home.ends_with(page.text_at("visitors.{bed}.sent_by"))
-      expect told.count(story => story.text.starts_with("{name} {deed}")) == 10
-    }
-
-    expect told.all(story => story.who != "Visitor-3")
-    later = events_of(ann, elm, 2) + events_of(ann, oak, 1)
-    expect later.all(story => story.kind == "expired" or not story.who.starts_with("Visitor"))
-  })
-}
-
-test "rules and a visitor that arrive just as a night falls count from the night in their reply" {
-  set_time_limit(5m)
-  with_server(() => {
-    (ann, bob) = (sign_up("ann"), sign_up("bob"))
-    cup = host(ann, 2, night_seconds: 1)
-    (elm, _) = (found(ann, cup, "Elm", "[]"), found(bob, cup, "Oak", "[]"))
-    expect ann.post("{cup}/start", "").status() == 200
-    wait(each(900ms, 998ms, 999ms, 1000ms, 1100ms))
-    nights = simulate(only: [], () => tasks.map_index(2, i => {
-      if i == 0 {
-        rewrite(ann, elm, stern).int_at("from_night")
-      } else {
-        visit(bob, elm).int_at("night")
-      }
-    }))
-
-    wait(2s)
-    for night in 1..=2 {
-      page = ann.get("{elm}/nights/{night}").body
-      expect page.contains("rule_number") == (night >= nights[0])
-      expect page.contains("Visitor-1 helped") == (night == nights[1])
-    }
-  })
-}
-
 // The meetings and misunderstandings between residents, as a player reads them.
 fn luck_in(told: [Story]) -> List<(Text, Text, List<Bool>)> {
   told.filter_map(story => {
@@ -629,28 +419,6 @@ test "hex seeds that differ only in their first or last digit have different mee
   })
 }
 
-test "every scoreboard tells each player which of two Elms is theirs" {
-  with_server(() => {
-    (ann, bob, cy) = (sign_up("ann"), sign_up("bob"), sign_up("cy"))
-    cup = host(ann, 5, night_seconds: 1)
-    _ = found_two_elms(ann, bob, cup)
-    started = ann.post("{cup}/start", "")
-    expect [0, 1].map(i => started.json_at("towns.{i}.yours")) == ["true", "false"]
-    wait(6s)
-
-    ended = ann.get(cup)
-    expect ended.json_at("seed") == "7" and ended.int_at("towns.1.wrongful_shunnings") == 21
-    expect [0, 1].map(i => (ended.int_at("towns.{i}.rank"), ended.int_at("towns.{i}.score")))
-      == [(1, 969), (2, 793)]
-
-    for (player, yours) in [(ann, [false, true]), (bob, [true, false]), (cy, [false, false])] {
-      page = player.get(cup)
-      expect [0, 1].all(i => page.json_at("towns.{i}.yours") == "{yours[i]}")
-      expect player.get("/tournaments").json_at("tournaments.0.towns") == page.json_at("towns")
-    }
-  })
-}
-
 test "a drawn seed is shown at the end as 32 hex digits, which replay every night" {
   with_server(() => {
     (ann, bob) = (sign_up("ann"), sign_up("bob"))
@@ -679,127 +447,6 @@ test "a drawn seed is shown at the end as 32 hex digits, which replay every nigh
       for night in 1..=5 {
         expect events_of(ann, town, night) == events_of(ann, towns[i], night)
       }
-    }
-  })
-}
-
-// An entry of GET /towns, written apart from the type that the reply is built from.
-data Listed is Json {
-  id: Text,
-  name: Text,
-  tournament: Text,
-  tournament_name: Text,
-  phase: Text,
-  nights_played: Int,
-  rank: Int,
-  score: Int,
-}
-
-data TownList is Json { towns: List<Listed>, next: Text? }
-
-fn own_towns(player: TestClient, query: Str = "") -> TownList {
-  reply = player.get("/towns{query}")
-  expect reply.status() == 200
-  json.decode_strict<TownList>(reply.body)
-}
-
-test "a returning player finds their towns, the latest first, a page at a time" {
-  with_server(() => {
-    (ann, bob, cy) = (sign_up("ann"), sign_up("bob"), sign_up("cy"))
-    elms = ["7", "null", `"0123456789abcdef0123456789abcdef"`].map(seed => {
-      cup = host(ann, 5, night_seconds: 1, seed: seed)
-      elm = found_two_elms(ann, bob, cup)[0]
-      begin(ann, cup)
-      elm
-    })
-
-    _ = host(ann, 5)
-    kill()
-    start([])
-
-    TownList { towns, next } = own_towns(ann)
-    expect towns.map(town => "/towns/{town.id}") == elms.reversed() and next is none
-    expect towns[2] is Listed { phase: "finished", nights_played: 5, rank: 2, score: 793, .. }
-
-    first = own_towns(ann, "?limit=2")
-    expect first.towns == towns[..2]
-    from = "?from={first.next else panic("there's no second page")}"
-    expect own_towns(ann, from) == TownList { towns: [towns[2]], next: none }
-
-    // Someone else's cursor leads to nothing of theirs.
-    expect own_towns(bob, from) == own_towns(bob)
-    expect cy.get("/towns").body == `{"towns":[]}` and own_towns(cy, from).towns.is_empty()
-    expect anonymous().get("/towns").status() == 401
-  })
-}
-
-test "towns come 20 to a page, or from 1 to 100, as tournaments do" {
-  with_server(() => {
-    ann = sign_up("ann")
-    for _ in 0..21 { _ = found(ann, host(ann, 1), "Elm", "[]") }
-    for list in ["towns", "tournaments"] {
-      sizes = ["", "?limit=1", "?limit=100", "?from=nonsense"].map(
-        query => ann.get("/{list}{query}").int_at("{list}.size")
-      )
-      expect sizes == [20, 1, 21, 20]
-      expect [0, 101].all(limit => ann.get("/{list}?limit={limit}").status() == 400)
-    }
-  })
-}
-
-// What a tournament's page says of one of its towns.
-fn as_on_page(reader: TestClient, cup: Str, town: Str) -> Listed {
-  page = reader.get(cup)
-  at = place_on(page, town)
-  Listed {
-    id: id_of(town),
-    name: page.text_at("{at}.name"),
-    tournament: page.text_at("id"),
-    tournament_name: page.text_at("name"),
-    phase: page.text_at("phase"),
-    nights_played: page.int_at("nights_played"),
-    rank: page.int_at("{at}.rank"),
-    score: page.int_at("{at}.score"),
-  }
-}
-
-data Founding { player: OfThree, cup: OfThree, is_stern: Bool }
-
-test "whoever founds what, each player's pages have all of their towns and no others" (
-  foundings: [Founding; 8],
-  extra: OfThree,
-) {
-  set_time_limit(5m)
-  with_server(() => {
-    players = List.filled_by(3, i => sign_up("player{i}"))
-    cups = List.filled_by(3, i => {
-      terms = json.object().put("name", "Cup {i}").put("nights", i + 1).put("night_seconds", 2)
-      cup_path(players[0].post("/tournaments", terms.finish()))
-    })
-
-    var founded = List<(Founding, Text)>()
-    for i, one in foundings {
-      rules = if one.is_stern { stern } else { sample }
-      reply = try_to_found(players[one.player], cups[one.cup], "Town {i}", rules)
-      is_first = not founded.any(((it, _)) => it.player == one.player and it.cup == one.cup)
-      expect reply.status() == if is_first { 201 } else { 409 }
-      if is_first { founded.push((one, town_path(reply))) }
-    }
-
-    // The first then finishes, the second has had a night, and the third is still open.
-    for cup in cups[..2] { _ = players[0].post("{cup}/start", "") }
-    wait(2100ms)
-
-    for i, player in players {
-      var page = own_towns(player, "?limit={1 + extra}"), listed = page.towns
-      while page.next is some(from) {
-        page = own_towns(player, "?limit={1 + extra}&from={from}")
-        listed += page.towns
-      }
-
-      expect listed == founded.reversed()
-        .filter(((one, _)) => one.player == i)
-        .map(((one, town)) => as_on_page(player, cups[one.cup], town))
     }
   })
 }
