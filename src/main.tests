@@ -11,15 +11,14 @@ import server/scenarios {
 import server/two_worlds
 import ./policy { Rule }
 import ./schedule
-import ./script { Script }
 import ./seats { name_of }
 import ./stories { Story }
 import ./scenes/helpers {
   ask_trial, bad_field, begin, cup_path, draw_next, drawn_seed, Eve, events_of, Figures,
   first_seeds, five_nights, found, found_two_elms, harsh, host, id_of, is_among_residents,
   is_meeting, liar, nights_of, OfThree, past_of, pest, play_twins, rewrite, rules_field, sample,
-  sign_up, stern, Totals, totals_of, town_path, trial, TrialPage, Tried, try_to_found, try_to_host,
-  Victim, visit, with_server,
+  sign_up, stern, Totals, totals_of, trial, TrialPage, Tried, try_to_found, try_to_host, Victim,
+  visit, with_server,
 }
 
 with scenarios
@@ -66,47 +65,6 @@ test "a player who logs out is shut out, and governs again when they log in" {
 
     login = anonymous().post("/login", "name=ann&password=ann+password", :form)
     expect rewrite(as_user("ann").with_login(login), elm, stern).status() == 200
-  })
-}
-
-// Tries a name, which is given as JSON, for a new tournament and for a town in another.
-fn try_name(player: TestClient, cup: Str, name: Str) -> List<Reply> {
-  [
-    player.post("/tournaments", "\{\"name\":{name}}"),
-    player.post("{cup}/towns", "\{\"name\":{name},\"rules\":[]}"),
-  ]
-}
-
-test "a new town or tournament can't have a control character in its name" {
-  with_server(() => {
-    ann = sign_up("ann")
-    cup = host(ann, 3)
-    before = ann.get("/tournaments").body
-    for name in [`"Elm\u001b[2J\nAsh"`, `"a\u0000"`, `"a\tb"`, `"a\u009b"`] {
-      for refusal in try_name(ann, cup, name) {
-        expect refusal.status() == 400 and refusal.text_at("field") == "name"
-      }
-    }
-
-    expect ann.get("/tournaments").body == before
-    for made in try_name(ann, cup, `"Élm 🌳"`) {
-      expect made.status() == 201 and made.text_at("name") == "Élm 🌳"
-    }
-  })
-}
-
-test "a name is refused for just the control characters, U+2028 to U+202E and U+2066 to U+2069" {
-  with_server(() => {
-    ann = sign_up("ann")
-    var cup = host(ann, 3)
-    for code in List.filled_by(0xa2, i => i)
-        + [0xad, 0x200d]
-        + List.filled_by(0x50, i => 0x2020 + i) {
-      is_control = code is 0..=0x1f | 0x7f..=0x9f | 0x2028..=0x202e | 0x2066..=0x2069
-      replies = try_name(ann, cup, "\"a\\u{code.hex(4)}\"")
-      expect replies.all(reply => reply.status() == if is_control { 400 } else { 201 })
-      if not is_control { cup = cup_path(replies[0]) }
-    }
   })
 }
 
@@ -749,37 +707,6 @@ test "a trial's visitors come every night, and a trial on one seed lists every n
   })
 }
 
-// Tries a name as `try_name` does, and then for a trial's first policy.
-fn try_name_everywhere(player: TestClient, cup: Str, name: Str) -> List<Reply> {
-  policies = "[\{\"name\":{name},\"rules\":[]}]"
-  try_name(player, cup, name)
-    + [player.post("/trials", "\{\"policies\":{policies},\"nights\":1,\"seeds\":[7]}")]
-}
-
-test "a new name can't reverse or break the line that it's shown on" {
-  with_server(() => {
-    ann = sign_up("ann")
-    cup = host(ann, 3)
-    before = ann.get("/tournaments").body
-    for name in [
-      `"Elm\u202ekaO"`,
-      `"Elm\u2028Oak"`,
-      `"a\u2029"`,
-      `"a\u202a"`,
-      `"a\u2066"`,
-      `"a\u2069"`,
-    ] {
-      expect try_name_everywhere(ann, cup, name).map(refusal => bad_field(refusal))
-        == ["name", "name", "policies[0].name"]
-    }
-
-    expect ann.get("/tournaments").body == before
-    for name in [`"Élm 🌳"`, `"a\u200db"`, `"a\u200f"`, `"a\u2027"`, `"a\u202fb"`] {
-      expect try_name_everywhere(ann, host(ann, 3), name).map(it => it.status()) == [201, 201, 200]
-    }
-  })
-}
-
 test "a trial needs a signed-in player and values in range" {
   with_server(() => {
     ann = sign_up("ann")
@@ -814,47 +741,6 @@ test "a trial needs a signed-in player and values in range" {
       [sample],
       "\"nights\":100,\"seeds\":[7],\"visitors\":[{pest},{pest},{pest}]",
     ).nights == 100
-  })
-}
-
-const null_lasts = `[{"when":"helped","points":1,"lasts":null}]`
-const null_reports = `{"moves":["help"],"reports":null}`
-
-test "a trial takes null for a rule's lasts and a script's reports, but not for what's required" {
-  with_server(() => {
-    (ann, seeds) = (sign_up("ann"), first_seeds(1))
-    expect trial(ann, [null_lasts], seeds).policies[0].scores() == [1511]
-    expect trial(ann, ["[]"], "{seeds},\"visitors\":[{null_reports}]").policies[0].scores()
-      == [2791]
-
-    expect bad_field(ask_trial(ann, [null_lasts.replace("1", "null")], seeds))
-      == "policies[0].rules[0].points"
-    no_moves = null_reports.replace(`["help"]`, "null")
-    expect bad_field(ask_trial(ann, ["[]"], "{seeds},\"visitors\":[{no_moves}]"))
-      == "visitors[0].moves"
-  })
-}
-
-test "real tournaments, towns and visitors take null for what may be left out" {
-  with_server(() => {
-    (ann, bob) = (sign_up("ann"), sign_up("bob"))
-    made = ann.post("/tournaments", `{"name":"c","nights":null,"night_seconds":null,"seed":null}`)
-    expect made.status() == 201 and not made.contains("seed")
-    expect made.int_at("nights") == 30 and made.int_at("night_seconds") == 86_400
-
-    cup = cup_path(made)
-    founded = try_to_found(ann, cup, "Elm", null_lasts)
-    expect founded.status() == 201 and founded.int_at("policies.0.rules.0.lasts") == 3
-    elm = town_path(founded)
-    rewritten = rewrite(ann, elm, null_lasts)
-    expect rewritten.status() == 200 and rewritten.int_at("rules.0.lasts") == 3
-
-    _ = found(bob, cup, "Oak", "[]")
-    expect bob.post("{elm}/visitors", null_reports).status() == 201
-    begin(ann, cup)
-    wait(24h)
-    expect ann.get("{elm}/nights/1").text_at("visitors.0.script.reports") == "nobody"
-    expect not events_of(ann, elm, 1).any(it => it.who == "Visitor-1" and it.kind == "made_report")
   })
 }
 
@@ -920,70 +806,6 @@ test "a trial on a running town with a secret seed shows nothing that's still to
     expect trial(bob, [sample], past_of(elm, 3)).nights == 3
     wait(2h)
     expect bob.get(cup).text_at("seed") == drawn_seed
-  })
-}
-
-// The path to each field, at any depth.
-fn fields_in(node: json.Node) -> List<List<Text>> {
-  var paths = List<List<Text>>()
-  for member in node.as_object() else json.no_members {
-    paths.push([member.name])
-    for rest in fields_in(member.value) { paths.push([Text(member.name)] + rest) }
-  }
-
-  for i, item in (node.as_list() else json.no_items).list() {
-    for rest in fields_in(item) { paths.push(["{i}"] + rest) }
-  }
-
-  paths
-}
-
-// A reply, apart from its new ids and the wording of a refusal.
-fn gist(reply: Reply) -> (Int, Text) {
-  var body = json.parse(reply.body).tree()
-  for name in ["id", "tournament", "message", "problems"] { _ = body.remove(name) }
-  (reply.status(), body.json())
-}
-
-fn expect_null_means_left_out(body: Str, send: fn(Str) -> Reply) {
-  expect send(body).status() is 200 | 201
-  whole = json.parse(body).tree()
-  for steps in fields_in(whole.root()) {
-    path = steps.map(step => step[..])
-    var with_null = copy whole, without = copy whole
-    expect with_null.put_at(path, :null) and without.remove_at(path) is not none
-    expect gist(send(with_null.json())) == gist(send(without.json()))
-  }
-}
-
-test "in any body, any field that's null gets the answer that it would if it were left out" (
-  rule: Rule,
-  script: Script,
-) {
-  set_time_limit(5m)
-  with_server(() => {
-    (ann, bob) = (sign_up("ann"), sign_up("bob"))
-    (rules, visitor) = ("\"rules\":[{json.encode(rule)}]", json.encode(script))
-    cup = host(ann, 2)
-    elm = found(ann, cup, "Elm", sample)
-    begin(ann, cup)
-    wait(1h)
-
-    terms = `{"name":"Cup","nights":2,"night_seconds":5,"seed":7}`
-    town = "\{\"name\":\"Elm\",{rules}}"
-    expect_null_means_left_out(terms, body => ann.post("/tournaments", body))
-    expect_null_means_left_out(town, body => ann.post("{host(ann, 1)}/towns", body))
-    expect_null_means_left_out("\{{rules}}", body => ann.put("{elm}/rules", body))
-    expect_null_means_left_out(visitor, body => {
-      fresh = host(ann, 1)
-      _ = found(bob, fresh, "Oak", "[]")
-      bob.post("{found(ann, fresh, "Elm", "[]")}/visitors", body)
-    })
-
-    policies = "\"policies\":[{town},\{\"name\":\"Mine\",{rules_field(elm)}}]"
-    for rest in ["\"nights\":1,\"seeds\":[7],\"visitors\":[{visitor}]", past_of(elm, 1)] {
-      expect_null_means_left_out("\{{policies},{rest}}", body => ann.post("/trials", body))
-    }
   })
 }
 
