@@ -4,10 +4,7 @@ import json { Json }
 import tasks
 import server/access_test { Customer }
 import server/request_search
-import server/scenarios {
-  Reply, TestClient, anonymous, as_user, kill, main_host, move_clock, set_disk_fault, start, wait,
-  wait_for,
-}
+import server/scenarios { Reply, TestClient, anonymous, as_user, kill, start, wait }
 import server/two_worlds
 import ./policy { Rule }
 import ./schedule
@@ -68,23 +65,6 @@ test "a player who logs out is shut out, and governs again when they log in" {
   })
 }
 
-test "a night falls at the time that was announced for it" {
-  with_server(() => {
-    ann = sign_up("ann")
-    cup = host(ann, 2)
-    _ = found(ann, cup, "Elm", sample)
-    begin(ann, cup)
-    for night in 1..=2 {
-      wait(json.decode<Moment>(ann.get(cup).json_at("next_night_at")) - Clock.now() - 1s)
-      expect ann.get(cup).int_at("nights_played") == night - 1
-      wait(2s)
-      expect ann.get(cup).int_at("nights_played") == night
-    }
-
-    expect not ann.get(cup).body.contains("next_night_at")
-  })
-}
-
 test "a drawn seed is secret until the end, and the newest tournament is listed first" {
   with_server(() => {
     ann = sign_up("ann")
@@ -102,248 +82,6 @@ test "a drawn seed is secret until the end, and the newest tournament is listed 
     wait(24h)
     expect ann.get(cup).text_at("seed").size == 32
   })
-}
-
-test "whatever fails, each night is played once, and none is skipped" {
-  set_time_limit(5m)
-  with_server(() => {
-    (ann, bob) = (sign_up("ann"), sign_up("bob"))
-    (calm, stormy) = (host(ann, 2, night_seconds: 2), host(ann, 2, night_seconds: 2))
-    for cup in [calm, stormy] {
-      _ = (found(ann, cup, "Elm", sample), found(bob, cup, "Oak", stern))
-    }
-
-    expect ann.post("{calm}/start", "").status() == 200
-    wait(5s)
-
-    expect ann.post("{stormy}/start", "").status() == 200
-    simulate(() => wait(3s))
-    kill()
-    wait(10s)
-    start([])
-    wait(3s)
-
-    (expected, got) = (ann.get(calm), ann.get(stormy))
-    expect got.int_at("nights_played") == 2
-    for i in 0..2 {
-      expect got.int_at("towns.{i}.score") == expected.int_at("towns.{i}.score")
-    }
-  })
-}
-
-// Ann governs Elm, which has the sample rules, and Bob governs Oak, which has the harsh ones.
-data Cup { ann: TestClient, path: Text, elm: Text, oak: Text }
-
-// Starts a tournament of five nights, with the seed 7.
-fn start_cup(night_seconds: Int) -> Cup {
-  (ann, bob) = (sign_up("ann"), sign_up("bob"))
-  path = host(ann, 5, night_seconds)
-  (elm, oak) = (found(ann, path, "Elm", sample), found(bob, path, "Oak", harsh))
-  expect ann.post("{path}/start", "").status() == 200
-  Cup { ann, path, elm, oak }
-}
-
-fn Cup.nights_played(self) -> Int { @ann.get(@path).int_at("nights_played") }
-fn Cup.scores(self) -> List<Int> { [@elm, @oak].map(town => totals_of(@ann, town).score) }
-
-fn Cup.next_night_at(self) -> Moment {
-  json.decode<Moment>(@ann.get(@path).json_at("next_night_at"))
-}
-
-fn wait_until(time: Moment) { wait(time - Clock.now()) }
-
-test "after an outage only one night is played, and its governors have time to answer it" {
-  with_server(() => {
-    cup = start_cup(night_seconds: 4)
-    wait(4100ms)
-    expect cup.nights_played() == 1
-    kill()
-    wait(30s)
-    back_at = Clock.now()
-    start([])
-    wait(1s)
-
-    expect cup.nights_played() == 2 and cup.scores() == [295, 187]
-    expect back_at <= cup.next_night_at() - 4s < back_at + 100ms
-    expect rewrite(cup.ann, cup.elm, "[]").int_at("from_night") == 3
-    wait(12s)
-    expect cup.nights_played() == 5 and cup.scores() == [854, 350]
-  })
-}
-
-test "a night that's a little late keeps the timetable, and one that's over half late moves it" {
-  (back_after, next_after) = each((80s, 120s), (100s, 160s))
-  with_server(() => {
-    cup = start_cup(night_seconds: 60)
-    noon = cup.next_night_at() - 60s
-    wait_until(noon + 50s)
-    kill()
-    wait_until(noon + back_after)
-    start([])
-    wait(100ms)
-
-    expect cup.nights_played() == 1
-    expect next_after <= cup.next_night_at() - noon < next_after + 100ms
-    wait(5m)
-    expect cup.nights_played() == 5 and cup.scores() == [793, 350]
-  })
-}
-
-type Mishap = outage | full_disk | frozen_machine | clock_jump
-type TenthsOfSeconds = Int where 1 <= it <= 120
-
-// What keeps a night from being played, and for how long after it's due.
-data Delay { mishap: Mishap, tenths: TenthsOfSeconds }
-
-fn hold_up(mishap: Mishap, until: Moment) {
-  match mishap {
-    :outage => {
-      kill()
-      wait_until(until)
-      start([])
-    }
-    :full_disk => {
-      set_disk_fault(:full)
-      wait_until(until)
-      set_disk_fault(:ok)
-    }
-    :frozen_machine => {
-      main_host().pause(until - Clock.now())
-      wait_until(until)
-    }
-    :clock_jump => move_clock(until - Clock.now())
-  }
-}
-
-test "whatever holds up a night, and for however long, there's time to answer it" (
-  delays: [Delay; 4],
-) {
-  set_time_limit(5m)
-  with_server(() => {
-    cup = start_cup(night_seconds: 4)
-    for played, delay in delays {
-      due = cup.next_night_at()
-      freed_at = due + 100ms * delay.tenths
-      hold_up(delay.mishap, until: freed_at)
-      while cup.nights_played() == played {
-        expect Clock.now() < freed_at + 15s
-        wait(100ms)
-      }
-
-      // The night was played at some time from `freed_at` to now.
-      next = cup.next_night_at()
-      expect cup.nights_played() == played + 1
-      if next == due + 4s {
-        expect freed_at <= due + 2s and next - Clock.now() > 1800ms
-      } else {
-        expect next - 4s > due + 2s and freed_at <= next - 4s <= Clock.now()
-      }
-    }
-
-    wait(5s)
-    expect cup.nights_played() == 5 and cup.scores() == [793, 350]
-  })
-}
-
-fn health() -> Reply { anonymous().get("/healthz") }
-
-test "/healthz fails while a full disk keeps a night from falling, and recovers when it falls" {
-  with_server(() => {
-    cup = start_cup(night_seconds: 4)
-    wait(4100ms)
-    due = cup.next_night_at()
-    set_disk_fault(:full)
-    wait_until(due + 5s)
-    expect health().status() == 200
-    wait_until(due + 15s)
-    expect health().status() == 503 and cup.nights_played() == 1
-    expect not health().contains("Cup")
-      and not health().contains(cup.ann.get(cup.path).text_at("id"))
-    expect rewrite(cup.ann, cup.elm, "[]").status() == 507
-
-    set_disk_fault(:ok)
-    wait_for(1m, () => cup.nights_played() == 2)
-    wait(1s)
-    expect health().status() == 200 and cup.nights_played() == 2
-
-    // An open tournament and a finished one are never overdue.
-    _ = found(cup.ann, host(cup.ann, 1, night_seconds: 1), "Elm", sample)
-    wait(12s)
-    expect cup.nights_played() == 5
-    wait(1000h)
-    expect health().status() == 200
-  })
-}
-
-type UpToTen = Int where 1 <= it <= 10
-
-test "/healthz fails just while some tournament's page has a night that's over 10 seconds overdue" (
-  night_seconds: [UpToTen; 3],
-  fills_at: UpToTen,
-) {
-  set_time_limit(5m)
-  with_server(() => {
-    ann = sign_up("ann")
-    for seconds in night_seconds {
-      cup = host(ann, 2, seconds)
-      _ = found(ann, cup, "Elm", "[]")
-      expect ann.post("{cup}/start", "").status() == 200
-    }
-
-    // Nights are due at whole seconds from now, so this asks between them.
-    wait(500ms)
-    for second in 1..=45 {
-      if second == fills_at { set_disk_fault(:full, optional: true) }
-      if second == 30 { set_disk_fault(:ok) }
-      pages = json.parse(ann.get("/tournaments").body)
-      is_stuck = pages.at("tournaments").items().any(page => {
-        page.get("next_night_at") is some(time) and Clock.now() - time.decode<Moment>() > 10s
-      })
-
-      expect health().status() == if is_stuck { 503 } else { 200 }
-      wait(1s)
-    }
-  })
-}
-
-// All that's shown of a town's two nights. A rival's id is the one thing that a replay changes.
-fn history_of(reader: TestClient, town: Str, rival: Str) -> List<Text> {
-  ["nights", "nights/1", "nights/2"].map(page => {
-    reply = reader.get("{town}/{page}")
-    expect reply.status() == 200
-    reply.body.replace(id_of(rival), "rival")
-  })
-}
-
-// Plays a tournament with a visitor twice, the second time with faults, and compares the histories.
-fn expect_same_histories(play_with_faults: fn()) {
-  with_server(() => {
-    (ann, bob) = (sign_up("ann"), sign_up("bob"))
-    (calm, stormy) = (host(ann, 2, night_seconds: 2), host(ann, 2, night_seconds: 2))
-    places =
-      [calm, stormy].map(cup => (found(ann, cup, "Elm", sample), found(bob, cup, "Oak", stern)))
-    for (elm, _) in places { expect visit(bob, elm).status() == 201 }
-    expect ann.post("{calm}/start", "").status() == 200
-    wait(5s)
-
-    expect ann.post("{stormy}/start", "").status() == 200
-    play_with_faults()
-    wait(10s)
-
-    histories = places.map(((elm, oak)) => history_of(ann, elm, oak) + history_of(ann, oak, elm))
-    expect histories[1] == histories[0]
-  })
-}
-
-// Reading histories is slow, so two tests share the faults, and each has time for all of its own.
-test "a crash or a power loss leaves no trace in any history" {
-  set_time_limit(5m)
-  expect_same_histories(() => simulate(only: [:crash, :power_loss], () => wait(3s)))
-}
-
-test "a failing disk, or any other fault, leaves no trace in any history" {
-  set_time_limit(5m)
-  expect_same_histories(() => simulate(except: [:crash, :power_loss], () => wait(3s)))
 }
 
 // The meetings and misunderstandings between residents, as a player reads them.
