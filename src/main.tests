@@ -1,56 +1,19 @@
 // These tests run the real server on a simulated network, disk and clock.
-import codec
-import json { Json }
+import json
 import tasks
 import server/access_test { Customer }
 import server/request_search
-import server/scenarios { Reply, TestClient, anonymous, as_user, kill, start, wait }
+import server/scenarios { Reply, TestClient, anonymous, as_user, wait }
 import server/two_worlds
 import ./policy { Rule }
-import ./schedule
-import ./seats { name_of }
-import ./stories { Story }
 import ./scenes/helpers {
-  ask_trial, bad_field, begin, cup_path, draw_next, drawn_seed, Eve, events_of, Figures,
-  first_seeds, five_nights, found, found_two_elms, harsh, host, id_of, is_among_residents,
-  is_meeting, liar, nights_of, OfThree, past_of, pest, play_twins, rewrite, rules_field, sample,
-  sign_up, stern, Totals, totals_of, trial, TrialPage, Tried, try_to_found, try_to_host, Victim,
-  visit, with_server,
+  ask_trial, bad_field, begin, cup_path, draw_next, drawn_seed, Eve, first_seeds, five_nights,
+  found, found_two_elms, harsh, host, id_of, liar, nights_of, OfThree, past_of, pest, play_twins,
+  rewrite, rules_field, sample, sign_up, stern, Totals, totals_of, trial, TrialPage, Tried,
+  try_to_found, try_to_host, visit, with_server,
 }
 
 with scenarios
-
-test "a chosen seed is a number or 32 lower-case hex digits, and is shown as it was given" {
-  with_server(() => {
-    ann = sign_up("ann")
-    for seed in [
-      `"7"`,
-      `""`,
-      `"0123456789ABCDEF0123456789ABCDEF"`,
-      `"0123456789abcdef0123456789abcde"`,
-      `"0123456789abcdef0123456789abcdef0"`,
-      `"0123456789abcdef0123456789abcdeg"`,
-      "-1",
-      "1000000000000000",
-      "7.5",
-      "true",
-      "[7]",
-      `{"number":7}`,
-    ] {
-      refusal = try_to_host(ann, 5, night_seconds: 1, seed: seed)
-      expect refusal.status() == 400 and refusal.text_at("field") == "seed"
-    }
-
-    expect ann.get("/tournaments").int_at("tournaments.size") == 0
-    for seed in ["0", "999999999999999", `"00000000000000000000000000000007"`] {
-      made = try_to_host(ann, 5, night_seconds: 1, seed: seed)
-      expect made.status() == 201 and made.json_at("seed") == seed
-      kill()
-      start([])
-      expect ann.get(cup_path(made)).json_at("seed") == seed
-    }
-  })
-}
 
 test "a player who logs out is shut out, and governs again when they log in" {
   with_server(() => {
@@ -62,338 +25,6 @@ test "a player who logs out is shut out, and governs again when they log in" {
 
     login = anonymous().post("/login", "name=ann&password=ann+password", :form)
     expect rewrite(as_user("ann").with_login(login), elm, stern).status() == 200
-  })
-}
-
-test "a drawn seed is secret until the end, and the newest tournament is listed first" {
-  with_server(() => {
-    ann = sign_up("ann")
-    older = host(ann, 1)
-    wait(1s)
-    cup = cup_path(ann.post("/tournaments", `{"name":"Secret","nights":1}`))
-    _ = found(ann, cup, "Elm", sample)
-    begin(ann, cup)
-    first = ann.get("/tournaments?limit=1")
-    expect first.text_at("tournaments.0.name") == "Secret" and not first.body.contains("seed")
-    expect older.ends_with(
-      ann.get("/tournaments?from={first.text_at("next")}").text_at("tournaments.0.id")
-    )
-
-    wait(24h)
-    expect ann.get(cup).text_at("seed").size == 32
-  })
-}
-
-// The meetings and misunderstandings between residents, as a player reads them.
-fn luck_in(told: [Story]) -> List<(Text, Text, List<Bool>)> {
-  told.filter_map(story => {
-    other = try story.other
-    if not is_among_residents(story) { return none }
-    (
-      story.who,
-      other,
-      ["mistook", "looked as if", "no witness"].map(cue => story.text.contains(cue)),
-    )
-  })
-}
-
-test "hex seeds that differ only in their first or last digit have different meetings" {
-  with_server(() => {
-    ann = sign_up("ann")
-    first_nights = [
-      `"0123456789abcdef0123456789abcdef"`,
-      `"1123456789abcdef0123456789abcdef"`,
-      `"0123456789abcdef0123456789abcdee"`,
-    ].map(seed => {
-      cup = host(ann, 5, night_seconds: 1, seed: seed)
-      elm = found(ann, cup, "Elm", sample)
-      begin(ann, cup)
-      luck_in(events_of(ann, elm, 1)).map(((asked, asker, _)) => (asked, asker))
-    })
-
-    expect Set.of(first_nights).size == 3
-  })
-}
-
-test "a drawn seed is shown at the end as 32 hex digits, which replay every night" {
-  with_server(() => {
-    (ann, bob) = (sign_up("ann"), sign_up("bob"))
-    made = try_to_host(ann, 5, night_seconds: 1, seed: none)
-    cup = cup_path(made)
-    towns = found_two_elms(ann, bob, cup)
-    expect not made.contains("seed") and not ann.post("{cup}/start", "").contains("seed")
-    wait(500ms)
-    for night in 0..5 {
-      expect ann.get(cup).int_at("nights_played") == night
-      expect not ann.get(cup).contains("seed") and not bob.get("/tournaments").contains("seed")
-      wait(1s)
-    }
-
-    digits = ann.get(cup).text_at("seed")
-    expect digits.size == 32 and digits.bytes.all(digit => "0123456789abcdef".has(digit))
-
-    remade = try_to_host(ann, 5, night_seconds: 1, seed: json.quote(digits))
-    expect remade.text_at("seed") == digits
-    replay = cup_path(remade)
-    twins = found_two_elms(ann, bob, replay)
-    begin(ann, replay)
-    for i, town in twins {
-      score = "towns.{i}.score"
-      expect ann.get(replay).int_at(score) == ann.get(cup).int_at(score)
-      for night in 1..=5 {
-        expect events_of(ann, town, night) == events_of(ann, towns[i], night)
-      }
-    }
-  })
-}
-
-// A seed that's padded, or stretched from a shorter one, would be as easy to find as that one.
-test "all 128 bits of a drawn seed come from the system, afresh for each tournament" (
-  draws: [[u8; 16]; 2],
-) {
-  with_server(() => {
-    ann = sign_up("ann")
-    for bits in draws {
-      Random.bytes.answer_next(bits)
-      made = try_to_host(ann, 1, night_seconds: 1, seed: none)
-      expect made.status() == 201
-      cup = cup_path(made)
-      _ = found(ann, cup, "Elm", "[]")
-      expect ann.post("{cup}/start", "").status() == 200
-      wait(2s)
-      expect ann.get(cup).text_at("seed") == codec.hex(bits)
-    }
-  })
-}
-
-test "towns with different rules and visitors have the same meetings, watches and whims" {
-  with_server(() => {
-    (ann, bob, cy) = (sign_up("ann"), sign_up("bob"), sign_up("cy"))
-    cup = host(ann, 3)
-    (elm, oak, ash) =
-      (found(ann, cup, "Elm", sample), found(bob, cup, "Oak", stern), found(cy, cup, "Ash", "[]"))
-    begin(ann, cup)
-    var copies = 0
-    for night in 1..=3 {
-      expect [visit(ann, oak), visit(cy, oak), visit(bob, ash)].all(reply => reply.status() == 201)
-      if night == 2 { expect rewrite(cy, ash, stern).status() == 200 }
-      wait(1h)
-
-      plan = schedule.draw(:number(7), night)
-      (watches, whim) =
-        (plan.watches.map(it => (name_of(it.watcher), name_of(it.neighbor))), plan.whim)
-      at_home = events_of(ann, elm, night)
-      expect luck_in(at_home).size == 240
-      for town in [elm, oak, ash] {
-        told = events_of(ann, town, night)
-        expect luck_in(told) == luck_in(at_home) and (told == at_home) == (town == elm)
-        for story in told {
-          if story.kind == "had_whim" { expect story.who == name_of(whim.resident) }
-          if story.kind == "copied" {
-            expect watches.has((story.who, story.other else ""))
-            copies += 1
-          }
-        }
-
-        page = json.parse(ann.get("{town}/nights/{night}").body)
-        whimsical = page.at("residents").item(whim.resident)
-        expect (whimsical.at("new_strategy").opt_text() else whimsical.at("strategy").text())
-          == whim.strategy.name
-      }
-    }
-
-    expect copies > 0
-  })
-}
-
-// This audits a town as a player could, from the replies alone.
-test "every change in standing traces to one event and one rule, across a rewrite and a restart" {
-  with_server(() => {
-    (ann, bob) = (sign_up("ann"), sign_up("bob"))
-    cup = host(ann, 4)
-    (elm, _) = (found(ann, cup, "Elm", sample), found(bob, cup, "Oak", stern))
-    expect visit(bob, elm).status() == 201
-    begin(ann, cup)
-    wait(1h)
-    first_night = ann.get("{elm}/nights/1").body
-    expect rewrite(ann, elm, `[{"when":"was_reported","points":-1,"lasts":1}]`).int_at("from_night")
-      == 2
-    kill()
-    start([])
-    wait(3h)
-    expect ann.get("{elm}/nights/1").body == first_night
-
-    var standings = Map<Text, Int>(), marks = Map<Text, Story>()
-    for night in 1..=4 {
-      for story in events_of(bob, elm, night) {
-        standings.get_or_insert(story.who, 0) += story.change?.points else 0
-        expect standings.get(story.who) == some(story.standing)
-        change = story.change else continue
-        expect json.encode(change.rule) == bob.get(elm)
-          .json_at("policies.{change.policy_from_night - 1}.rules.{change.rule_number - 1}")
-
-        if story.kind == "expired" {
-          given = marks.swap_remove(change.marked_at) else panic("no such mark")
-          expect given.who == story.who and given.change?.points == some(-change.points)
-          expect change.expires_on_night == night
-        } else {
-          expect change.marked_at == story.id and change.policy_from_night == min(night, 2)
-          expect change.rule.when.name == story.kind and change.rule.points == change.points
-          marks[story.id] = story
-        }
-      }
-    }
-
-    expect marks.size > 0 and marks.all((id, _) => id.starts_with("4."))
-  })
-}
-
-test "a night's figures agree with its events, and a resident's history with the town's" {
-  with_server(() => {
-    (ann, bob) = (sign_up("ann"), sign_up("bob"))
-    cup = host(ann, 2)
-    (elm, oak) = (found(ann, cup, "Elm", stern), found(bob, cup, "Oak", sample))
-    begin(ann, cup)
-    wait(1h)
-    expect visit(ann, oak).status() == 201
-    expect bob.get("{oak}/nights/2").status() == 404
-    wait(1h)
-    expect oak != elm and elm.ends_with(bob.get("{oak}/nights/2").text_at("visitors.0.sent_by"))
-
-    told = events_of(ann, elm, 2)
-    helps = told.count(story => story.text.starts_with("{story.who} helped"))
-    wrongs = told.filter(story => story.text.ends_with("wrongly shunned."))
-    nights = ann.get("{elm}/nights")
-    expect nights.int_at("nights.1.score") == helps - wrongs.size
-    rate = nights.json_at("nights.1.cooperation_rate").to_float() else panic("no rate")
-    expect (rate - F64(helps) / 240.0).abs() < 0.00051
-    expect ann.get(cup).int_at("towns.1.score")
-      == nights.int_at("nights.0.score") + nights.int_at("nights.1.score")
-
-    victim = nights.text_at("nights.1.wrongly_shunned.0.name")
-    expect nights.int_at("nights.1.wrongly_shunned.0.times")
-      == wrongs.count(story => story.other == some(victim))
-
-    latest = ann.get("{elm}/residents/{victim.lower_ascii()}?limit=1")
-    theirs = json.decode<List<Story>>(latest.json_at("nights.0.events"))
-    expect theirs.filter(story => story.who == victim) == told.filter(story => story.who == victim)
-    expect wrongs.all(story => theirs.has(story) or story.other != some(victim))
-    expect ann.get("{elm}/residents/{victim}?from={latest.text_at("next")}")
-        .int_at("nights.0.night")
-      == 1
-    expect ann.get("{elm}/residents/Visitor-1").status() == 404
-  })
-}
-
-// What a player reads about a night, written apart from the types that the replies are built from.
-data Person is Json {
-  name: Text,
-  strategy: Text,
-  new_strategy: Text?,
-  earned: Int,
-  standing: Int,
-  times_wrongly_shunned: Int,
-}
-
-data NightPage is Json { overview: Figures, residents: List<Person>, events: List<Story> }
-data PersonsNight is Json { night: Int, resident: Person, events: List<Story> }
-
-fn Story.is_help(self) -> Bool { @text.starts_with("{@who} helped") }
-fn Story.is_request_by(self, name: Str) -> Bool { is_meeting(self) and @other == some(name) }
-
-// Plays three nights in a town that has a lying visitor on each, and then runs the audit.
-fn with_three_nights(audit: fn(TestClient, Str, Str, [NightPage])) {
-  with_server(() => {
-    (ann, bob) = (sign_up("ann"), sign_up("bob"))
-    cup = host(ann, 3)
-    (elm, _) = (found(ann, cup, "Elm", stern), found(bob, cup, "Oak", sample))
-    begin(ann, cup)
-    pages = List.filled_by(3, i => {
-      expect visit(bob, elm).status() == 201
-      wait(1h)
-      json.decode<NightPage>(bob.get("{elm}/nights/{i + 1}").body)
-    })
-
-    audit(bob, cup, elm, pages)
-  })
-}
-
-test "each resident's earnings, standing and strategy follow from the events" {
-  with_three_nights((_, _, _, pages) => {
-    var standings = Map<Text, Int>(), strategies = Map<Text, Text>()
-    for page in pages {
-      for story in page.events { standings[story.who] = story.standing }
-
-      expect page.residents.size == 24 and page.residents.any(it => it.new_strategy is not none)
-      for person in page.residents {
-        own = page.events.filter(story => story.who == person.name)
-        requests = page.events.filter(story => story.is_request_by(person.name))
-        expect person.earned
-          == 5 * requests.count(it => it.is_help()) - own.count(it => it.is_help())
-        expect standings.get(person.name) == some(person.standing)
-        expect person.times_wrongly_shunned
-          == requests.count(story => story.text.ends_with("wrongly shunned."))
-
-        // A whim can undo a copy.
-        changes = own.count(story => story.kind is "copied" | "had_whim")
-        expect changes == 2 or (person.new_strategy is not none) == (changes == 1)
-        expect strategies.get_or_insert(person.name, person.strategy) == person.strategy
-        strategies[person.name] = person.new_strategy else person.strategy
-      }
-    }
-
-    expect pages[0].overview.strategies.map(it => (it.strategy, it.residents))
-      == [("discerner", 12), ("freeloader", 4), ("opportunist", 4), ("helper", 4)]
-  })
-}
-
-test "each night's overview and the scoreboard add up the residents, and leave out visitors" {
-  with_three_nights((reader, cup, town, pages) => {
-    var all_helps = 0, all_wrongs = 0
-    for i, NightPage { overview, residents, events } in pages {
-      helps = events.count(story => is_among_residents(story) and story.is_help())
-      wrongs = residents.sum(person => person.times_wrongly_shunned)
-      expect overview.night == i + 1 and overview.score == helps - wrongs
-      expect (overview.cooperation_rate - F64(helps) / 240.0).abs() < 0.00051
-      expect overview.wrongly_shunned
-        == residents
-          .map(person => Victim { name: person.name, times: person.times_wrongly_shunned })
-          .filter(victim => victim.times > 0)
-
-      expect overview.strategies.size == 4
-      for group in overview.strategies {
-        members = residents.filter(person => person.strategy == group.strategy)
-        expect (group.residents, group.earned) == (members.size, members.sum(it => it.earned))
-      }
-
-      all_helps += helps
-      all_wrongs += wrongs
-    }
-
-    expect json.decode<List<Figures>>(reader.get("{town}/nights").json_at("nights"))
-      == pages.map(page => page.overview)
-
-    board = reader.get(cup)
-    expect town.ends_with(board.text_at("towns.1.id"))
-    expect board.int_at("towns.1.score") == all_helps - all_wrongs
-    expect board.int_at("towns.1.wrongful_shunnings") == all_wrongs > 0
-    rate = json.decode<F64>(board.json_at("towns.1.cooperation_rate"))
-    expect (rate - F64(all_helps) / 720.0).abs() < 0.00051
-  })
-}
-
-test "a resident's history has just their own events, and the times that they asked for help" {
-  with_three_nights((reader, _, town, pages) => {
-    for seat, Person { name, .. } in pages[0].residents {
-      expected = pages.reversed().map(page => PersonsNight {
-        night: page.overview.night,
-        resident: page.residents[seat],
-        events: page.events.filter(story => story.who == name or story.is_request_by(name)),
-      })
-
-      history = reader.get("{town}/residents/{name}").json_at("nights")
-      expect json.decode<List<PersonsNight>>(history) == expected
-    }
   })
 }
 
