@@ -36,8 +36,11 @@ fn sign_in(request: http.SignInRequest) -> auth.SignIn<Text> {
 // HOSTS lists the names that the server answers to, and DATA is the folder for its data.
 fn main() { serve(holds_trials: true) }
 
-// Only some tests leave out trials, and main.tests says why.
-fn serve(holds_trials: Bool) {
+// Only the three `two_worlds` tests in src/scenes/secrets.tests leave out trials. That library
+// tries each word and number of every reply in each input, and a trial's reply has so many that it
+// never finishes. Its `except` is no help, since that only skips routes that write. With this flag,
+// they still try all of the program's other routes, including any that are added later.
+pub fn serve(holds_trials: Bool) {
   system.private_file_modes()  // so that this machine's other users can't read what it saves
   host = settings.host("HOST") else "127.0.0.1"
   port = settings.port("PORT") else 8080

@@ -1,65 +1,13 @@
-// These tests run the real server on a simulated network, disk and clock.
-import server/access_test { Customer }
-import server/request_search
-import server/scenarios { Reply, TestClient, anonymous, as_user, wait }
+// Coming rules, a coming visitor's script and a drawn seed are kept from others.
+import server/scenarios { Reply, TestClient, anonymous, wait }
 import server/two_worlds
-import ./scenes/helpers {
-  ask_trial, begin, cup_path, draw_next, drawn_seed, five_nights, found, host, liar, past_of, pest,
-  rewrite, sample, sign_up, stern, trial, try_to_found, try_to_host, visit, with_server,
+import /src/main
+import ./helpers {
+  ask_trial, begin, cup_path, draw_next, drawn_seed, five_nights, found, host, liar, past_of,
+  rewrite, sample, sign_up, stern, try_to_found, try_to_host, visit, with_server,
 }
 
 with scenarios
-
-test "a player who logs out is shut out, and governs again when they log in" {
-  with_server(() => {
-    ann = sign_up("ann")
-    elm = found(ann, host(ann, 3), "Elm", sample)
-    expect ann.post("/logout", "").status() == 204
-    expect rewrite(ann, elm, stern).status() == 401
-    expect anonymous().post("/login", "name=ann&password=wrong+password", :form).status() == 401
-
-    login = anonymous().post("/login", "name=ann&password=ann+password", :form)
-    expect rewrite(as_user("ann").with_login(login), elm, stern).status() == 200
-  })
-}
-
-// A player and their rival, with one tournament that has had a night and two that are still open.
-fn set_up_customer(name: Str) -> Customer {
-  (player, rival) = (sign_up(name), sign_up("{name}rival"))
-  cup = host(player, 2)
-  (home, away) = (found(player, cup, "Home", sample), found(rival, cup, "Away", stern))
-  expect visit(player, away).status() == 201
-  begin(player, cup)
-  wait(1h)
-  expect rewrite(player, home, stern).status() == 200
-  expect player.get("{home}/nights/1").status() == 200
-  expect player.get("{home}/residents/Ada").status() == 200
-  _ = found(player, host(player, 1), "Elm", sample)
-  hex_seed = `"0123456789abcdef0123456789abcdef"`
-  expect try_to_host(player, 5, night_seconds: 1, seed: hex_seed).status() == 201
-  luck = "\"nights\":1,\"seeds\":[7,{hex_seed}]"
-  expect trial(player, [sample], "{luck},\"visitors\":[{pest}]").nights == 1
-  expect trial(player, [sample, home, away], past_of(away, 1)).nights == 1
-  Customer { people: [player, rival] }
-}
-
-// Tournaments and histories are open to every player, and anyone may enter an open tournament.
-test "a stranger can't start a tournament, rewrite rules or send visitors" {
-  set_time_limit(5m)
-  access_test.run(with_server, set_up_customer, [
-    :shared("GET /tournaments"),
-    :shared("GET /tournaments/:id"),
-    :shared("POST /tournaments/:id/towns"),
-    :shared("GET /towns/:id/*"),
-    :shared("POST /trials"),
-  ])
-}
-
-// This fails if a generated request breaks a rule in state.stet, causes a panic or gets a 500.
-test "no sequence of requests breaks a rule" (seed: request_search.Seed) {
-  set_time_limit(5m)
-  request_search.run(with_server, seed, set_up_customer)
-}
 
 // Ann governs Elm, and has secrets. Bob hosts, and governs Oak.
 data Cast {
@@ -79,7 +27,7 @@ fn assemble(cup_of: fn(TestClient) -> Text) -> Cast {
 }
 
 fn serve_without_trials() -> u8 {
-  serve(holds_trials: false) catch _ { return 1 }
+  main.serve(holds_trials: false) catch _ { return 1 }
   0
 }
 
@@ -87,7 +35,7 @@ fn without_trials(scene: fn()) { scenarios.run(serve_without_trials, scene) }
 
 // In the next three tests, outsiders try every route in two worlds that differ in a secret. They
 // stop short of the first night, since `two_worlds` would try each word of a history in each input.
-// They leave out trials for the same reason: a trial's reply is a history.
+// They leave out trials too, and the comment on `main.serve` says why.
 test "no route tells others of rules that aren't in force yet" {
   set_time_limit(5m)
   is_started = each(false, true)
@@ -151,6 +99,24 @@ test "no route tells anything of a drawn seed" {
   })
 }
 
+test "before the first night, a trial that names a town tells others nothing of its rules" {
+  is_started = each(false, true)
+  with_server(() => {
+    cast = assemble(player => host(player, 2))
+    if is_started { begin(cast.bob, cast.cup) }
+    seen = [sample, stern, "[]"].map(rules => {
+      expect rewrite(cast.ann, cast.elm, rules).status() == 200
+
+      // Bob may try Oak's rules, which mustn't open Elm's to him.
+      replies = cast.outsiders.map(reader => ask_trial(reader, [cast.oak, cast.elm], five_nights))
+      expect replies.map(reply => reply.status()) == [409, 409, 401]
+      replies.map(reply => reply.body)
+    })
+
+    expect Set.of(seen).size == 1
+  })
+}
+
 const judge = `{"moves":["judge"],"reports":"nobody"}`
 
 // The status and body of each page, each trial and each write that's refused, for each outsider.
@@ -175,24 +141,6 @@ fn Cast.seen_by_outsiders(self) -> List<Text> {
     (paths.map(path => reader.get(path)) + refusals + tried).map(
       reply => "{reply.status()} {reply.body}"
     )
-  })
-}
-
-test "before the first night, a trial that names a town tells others nothing of its rules" {
-  is_started = each(false, true)
-  with_server(() => {
-    cast = assemble(player => host(player, 2))
-    if is_started { begin(cast.bob, cast.cup) }
-    seen = [sample, stern, "[]"].map(rules => {
-      expect rewrite(cast.ann, cast.elm, rules).status() == 200
-
-      // Bob may try Oak's rules, which mustn't open Elm's to him.
-      replies = cast.outsiders.map(reader => ask_trial(reader, [cast.oak, cast.elm], five_nights))
-      expect replies.map(reply => reply.status()) == [409, 409, 401]
-      replies.map(reply => reply.body)
-    })
-
-    expect Set.of(seen).size == 1
   })
 }
 
