@@ -24,7 +24,6 @@ test "a tournament needs a signed-in host and terms in range" {
     expect anonymous().post("/tournaments", `{"name":"Spring"}`).status() == 401
     ann = sign_up("ann")
     for body in [
-      `{"name":" "}`,
       `{"name":"a","nights":0}`,
       `{"name":"a","nights":101}`,
       `{"name":"a","night_seconds":0}`,

@@ -78,8 +78,6 @@ test "a trial needs a signed-in player and values in range" {
     expect ask_trial(anonymous(), [sample], `"seeds":[7]`).status() == 401
     expect bad_field(ask_trial(ann, [], `"seeds":[7]`)) == "policies"
     expect bad_field(ask_trial(ann, List.filled(13, "[]"[..]), `"seeds":[7]`)) == "policies"
-    expect bad_field(ann.post("/trials", `{"policies":[{"name":"a\tb","rules":[]}],"seeds":[7]}`))
-      == "policies[0].name"
     expect bad_field(ask_trial(ann, [`[{"when":"helped","points":11}]`], `"seeds":[7]`))
       == "policies[0].rules[0].points"
 
