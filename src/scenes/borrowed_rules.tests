@@ -4,9 +4,9 @@ import tasks
 import server/scenarios { Reply, TestClient, wait }
 import /src/policy { Rule }
 import ./helpers {
-  ask_trial, bad_field, begin, Eve, first_seeds, five_nights, found, harsh, host, id_of, OfThree,
-  past_of, pest, play_twins, rewrite, rules_field, sample, sign_up, stern, trial, TrialPage, Tried,
-  with_server,
+  ask_trial, bad_field, begin, conflict_in, Eve, first_seeds, five_nights, found, harsh, host,
+  id_of, OfThree, past_of, pest, play_twins, rewrite, rules_field, sample, sign_up, stern, trial,
+  TrialPage, Tried, with_server,
 }
 
 with scenarios
@@ -77,7 +77,7 @@ test "a rival's rules can be tried once they've been in force, and no sooner" {
     cup = host(ann, 5, seed: none)
     yew = found(bob, cup, "Yew", harsh)
     unplayed = ask_trial(ann, [yew], first_seeds(1))
-    expect unplayed.status() == 409 and unplayed.text_at("error") == "not_played"
+    expect conflict_in(unplayed) == "not_played"
     expect ask_trial(ann, [yew, "/towns/nowhere"], first_seeds(1)).status() == 404
     begin(ann, cup)
     expect ask_trial(ann, [yew], first_seeds(1)).body == unplayed.body

@@ -22,6 +22,12 @@ pub fn bad_field(reply: Reply) -> Text {
   reply.text_at("field")
 }
 
+// Returns the code that a 409 gives.
+pub fn conflict_in(reply: Reply) -> Text {
+  expect reply.status() == 409
+  reply.text_at("error")
+}
+
 pub type OfThree = Int where 0 <= it < 3
 
 // ---- Rules, scripts and a seed ----
@@ -35,6 +41,9 @@ pub const stern = `[{"when":"refused","points":-5,"lasts":14}]`
 pub const liar = `{"moves":["help","refuse"],"reports":"everyone"}`
 pub const pest = `{"moves":["refuse"],"reports":"everyone"}`
 pub const drawn_seed = "9b7c5d3e1f0a2b4c6d8e9f7a5b3c1d0e"
+
+// A JSON list that repeats one item.
+pub fn copies_of(item: Str, count: Size) -> Text { "[{List.filled(count, item).join(",")}]" }
 
 // ---- Playing a tournament ----
 

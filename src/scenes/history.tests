@@ -3,11 +3,29 @@ import json { Json }
 import server/scenarios { TestClient, kill, start, wait }
 import /src/stories { Story }
 import ./helpers {
-  begin, events_of, Figures, found, host, is_among_residents, is_meeting, rewrite, sample, sign_up,
-  stern, Victim, visit, with_server,
+  bad_field, begin, events_of, Figures, found, harsh, host, is_among_residents, is_meeting, rewrite,
+  sample, sign_up, stern, Victim, visit, with_server,
 }
 
 with scenarios
+
+test "before the start, towns tie on 0 and have no history, and an unknown town gets 404" {
+  with_server(() => {
+    (ann, bob) = (sign_up("ann"), sign_up("bob"))
+    cup = host(ann, 5)
+    (elm, _) = (found(ann, cup, "Elm", sample), found(bob, cup, "Oak", harsh))
+    board = ann.get(cup)
+    expect [0, 1].all(i => board.int_at("towns.{i}.rank") == 1)
+    expect [0, 1].all(i => board.int_at("towns.{i}.score") == 0)
+    expect not board.contains("cooperation_rate")
+
+    expect ann.get("{elm}/nights/1").status() == 404
+    for page in ["nights", "residents/Ada"] {
+      expect ann.get("{elm}/{page}").body == `{"nights":[]}`
+      expect ann.get("/towns/nowhere/{page}").status() == 404
+    }
+  })
+}
 
 // This audits a town as a player could, from the replies alone.
 test "every change in standing traces to one event and one rule, across a rewrite and a restart" {
@@ -198,5 +216,31 @@ test "a resident's history has just their own events, and the times that they as
       history = reader.get("{town}/residents/{name}").json_at("nights")
       expect json.decode<List<PersonsNight>>(history) == expected
     }
+  })
+}
+
+data PersonsPage is Json { nights: List<PersonsNight>, next: Text? }
+
+fn PersonsPage.standings(self) -> List<(Int, Int)> {
+  @nights.map(one => (one.night, one.resident.standing))
+}
+
+test "a resident's history comes 3 nights to a page, or from 1 to 20" {
+  with_server(() => {
+    (ann, bob) = (sign_up("ann"), sign_up("bob"))
+    cup = host(ann, 5)
+    (elm, _) = (found(ann, cup, "Elm", sample), found(bob, cup, "Oak", harsh))
+    begin(ann, cup)
+    wait(5h)
+
+    ada = "{elm}/residents/Ada"
+    first = json.decode_strict<PersonsPage>(ann.get(ada).body)
+    expect first.standings() == [(5, 9), (4, 8), (3, 7)]
+    from = first.next else panic("there's no second page")
+    second = json.decode_strict<PersonsPage>(ann.get("{ada}?from={from}").body)
+    expect second.standings() == [(2, 7), (1, 5)] and second.next is none
+
+    expect ann.get("{ada}?limit=20").status() == 200
+    for limit in [0, 21] { expect bad_field(ann.get("{ada}?limit={limit}")) == "limit" }
   })
 }

@@ -1,4 +1,5 @@
 // What the name of a tournament, a town or a trial's policy may hold.
+import json
 import server/scenarios { Reply, TestClient }
 import ./helpers { bad_field, cup_path, host, sign_up, with_server }
 
@@ -20,6 +21,15 @@ fn expect_refused(replies: [Reply]) {
 
 fn expect_taken(replies: [Reply]) {
   expect replies.map(reply => reply.status()) == [201, 201, 200]
+}
+
+test "a name has up to 60 characters, however many bytes they take" {
+  with_server(() => {
+    ann = sign_up("ann")
+    cup = host(ann, 3)
+    expect_refused(try_name(ann, cup, json.quote("🌳".repeat(61))))
+    expect_taken(try_name(ann, cup, json.quote("🌳".repeat(60))))
+  })
 }
 
 test "a new name can't be blank, or hold a control character" {

@@ -2,7 +2,8 @@
 import tasks
 import server/scenarios { anonymous, wait }
 import ./helpers {
-  begin, found, found_two_elms, host, rewrite, sample, sign_up, stern, try_to_found, with_server,
+  bad_field, begin, conflict_in, found, found_two_elms, host, rewrite, sample, sign_up, stern,
+  try_to_found, try_to_host, with_server,
 }
 
 with scenarios
@@ -31,6 +32,14 @@ test "a tournament needs a signed-in host and terms in range" {
     ] {
       expect ann.post("/tournaments", body).status() == 400
     }
+  })
+}
+
+test "nights may be up to a week apart" {
+  with_server(() => {
+    ann = sign_up("ann")
+    expect try_to_host(ann, 5, night_seconds: 604_800).status() == 201
+    expect bad_field(try_to_host(ann, 5, night_seconds: 604_801)) == "night_seconds"
   })
 }
 
@@ -71,14 +80,24 @@ test "a player who enters twice at once gets one town" {
   })
 }
 
-test "a tournament has room for 12 towns" {
+test "a tournament has room for 12 towns, and says that it's full only if nothing else is wrong" {
   with_server(() => {
-    cup = host(sign_up("ann"), 3)
-    for i in 1..=13 {
+    ann = sign_up("ann")
+    cup = host(ann, 3)
+    players = List.filled_by(13, i => {
       wait(1h)  // Sign-ups are rate limited.
-      expect try_to_found(sign_up("player{i}"), cup, "Town {i}", sample).status()
-        == if i <= 12 { 201 } else { 409 }
+      sign_up("player{i}")
+    })
+
+    for i, player in players[..12] {
+      expect try_to_found(player, cup, "Town {i}", sample).status() == 201
     }
+
+    full = try_to_found(players[12], cup, "Yew", sample)
+    expect conflict_in(full) == "conflict" and full.text_at("message") == "This tournament is full."
+    expect conflict_in(try_to_found(players[0], cup, "Yew", sample)) == "already_entered"
+    begin(ann, cup)
+    expect conflict_in(try_to_found(players[12], cup, "Yew", sample)) == "already_started"
   })
 }
 

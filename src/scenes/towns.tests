@@ -2,8 +2,8 @@
 import json { Json }
 import server/scenarios { TestClient, anonymous, kill, start, wait }
 import ./helpers {
-  begin, cup_path, found, found_two_elms, host, id_of, OfThree, place_on, rewrite, sample, sign_up,
-  stern, town_path, try_to_found, with_server,
+  ask_trial, bad_field, begin, copies_of, cup_path, first_seeds, found, found_two_elms, host, id_of,
+  OfThree, place_on, rewrite, sample, sign_up, stern, town_path, trial, try_to_found, with_server,
 }
 
 with scenarios
@@ -20,6 +20,22 @@ test "only a governor can write a town's rules, or see those that aren't in forc
     expect bob.get(elm).json_at("policies.0.rules") == stern
     expect rewrite(bob, elm, `[{"when":"helped","points":1,"othr":"bad"}]`).status() == 400
     expect rewrite(bob, "/towns/nowhere", sample).status() == 404
+  })
+}
+
+test "a town has up to 20 rules, whether it's founded, rewritten or tried" {
+  with_server(() => {
+    ann = sign_up("ann")
+    cup = host(ann, 5)
+    rule = `{"when":"helped","points":1}`
+    (twenty, too_many) = (copies_of(rule, 20), copies_of(rule, 21))
+    expect bad_field(try_to_found(ann, cup, "Elm", too_many)) == "rules"
+    founded = try_to_found(ann, cup, "Elm", twenty)
+    expect founded.status() == 201
+    expect bad_field(rewrite(ann, town_path(founded), too_many)) == "rules"
+    expect rewrite(ann, town_path(founded), twenty).status() == 200
+    expect bad_field(ask_trial(ann, [too_many], first_seeds(1))) == "policies[0].rules"
+    expect trial(ann, [twenty], first_seeds(1)).policies[0].scores() == [1511]
   })
 }
 

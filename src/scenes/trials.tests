@@ -2,8 +2,8 @@
 import json
 import server/scenarios { anonymous, wait }
 import ./helpers {
-  ask_trial, bad_field, begin, Eve, first_seeds, found, harsh, host, nights_of, past_of, pest,
-  play_twins, sample, sign_up, stern, totals_of, trial, TrialPage, with_server,
+  ask_trial, bad_field, begin, Eve, first_seeds, five_nights, found, harsh, host, nights_of,
+  past_of, pest, play_twins, sample, sign_up, stern, totals_of, trial, TrialPage, with_server,
 }
 
 with scenarios
@@ -41,6 +41,17 @@ test "policies that tie in a trial share a rank and a win, on seeds of either fo
     expect tried.map(it => it.scores()) == [[793, 893, 859], [969, 916, 967], [969, 916, 967]]
     expect tried.map(it => it.ranks()) == [[3, 3, 3], [1, 1, 1], [1, 1, 1]]
     expect tried.map(it => it.wins) == [0, 3, 3] and tried[0].mean_score == 2545.0 / 3.0
+  })
+}
+
+test "two policies in a trial may share a name" {
+  with_server(() => {
+    policies = [sample, harsh].map(rules => "\{\"name\":\"a\",\"rules\":{rules}}").join(",")
+    reply = sign_up("ann").post("/trials", "\{\"policies\":[{policies}],{five_nights}}")
+    expect reply.status() == 200
+    tried = json.decode_strict<TrialPage>(reply.body).policies
+    expect tried.map(it => (it.name, it.scores(), it.ranks(), it.wins))
+      == [("a", [793], [1], 1), ("a", [350], [2], 0)]
   })
 }
 

@@ -4,9 +4,9 @@ import tasks
 import server/scenarios { wait }
 import /src/policy { Rule }
 import ./helpers {
-  ask_trial, begin, draw_next, drawn_seed, Eve, found, found_two_elms, harsh, host, nights_of,
-  OfThree, past_of, pest, play_twins, rewrite, sample, sign_up, stern, Totals, totals_of, trial,
-  TrialPage, with_server,
+  ask_trial, begin, conflict_in, draw_next, drawn_seed, Eve, found, found_two_elms, harsh, host,
+  nights_of, OfThree, past_of, pest, play_twins, rewrite, sample, sign_up, stern, Totals, totals_of,
+  trial, TrialPage, with_server,
 }
 
 with scenarios
@@ -39,7 +39,7 @@ test "anyone can try policies on a town's past, from any night that it has playe
 
     for from_night in [6, 101, Int.max_value()] {
       refusal = ask_trial(cy, ["[]"], past_of(elm, from_night))
-      expect refusal.status() == 409 and refusal.text_at("error") == "not_played"
+      expect conflict_in(refusal) == "not_played"
     }
   })
 }
@@ -51,7 +51,7 @@ test "a trial on a running town with a secret seed shows nothing that's still to
     cup = host(ann, 5, seed: none)
     elm = found_two_elms(ann, bob, cup)[0]
     unplayed = ask_trial(bob, [sample], past_of(elm))
-    expect unplayed.status() == 409 and unplayed.text_at("error") == "not_played"
+    expect conflict_in(unplayed) == "not_played"
     begin(ann, cup)
     expect ask_trial(bob, [sample], past_of(elm)).body == unplayed.body
     wait(2h)

@@ -2,7 +2,8 @@
 import tasks
 import server/scenarios { wait }
 import ./helpers {
-  begin, events_of, found, host, rewrite, sample, sign_up, stern, visit, with_server,
+  bad_field, begin, conflict_in, copies_of, events_of, found, harsh, host, rewrite, sample, sign_up,
+  stern, visit, with_server,
 }
 
 with scenarios
@@ -25,6 +26,33 @@ test "a player sends three visitors a night, each to a different rival" {
     expect visit(ann, places[4]).int_at("night") == 2
     wait(1h)
     expect visit(ann, places[1]).contains("finished")
+  })
+}
+
+test "a script has up to 10 moves" {
+  with_server(() => {
+    (ann, bob) = (sign_up("ann"), sign_up("bob"))
+    cup = host(ann, 5)
+    (elm, _) = (found(ann, cup, "Elm", sample), found(bob, cup, "Oak", harsh))
+    scripts = [10, 11].map(count => "\{\"moves\":{copies_of(`"help"`, count)}}")
+    expect bad_field(bob.post("{elm}/visitors", scripts[1])) == "moves"
+    expect bob.post("{elm}/visitors", scripts[0]).status() == 201
+  })
+}
+
+test "a rival is told that the inn is full only if nothing else is wrong" {
+  with_server(() => {
+    ann = sign_up("ann")
+    cup = host(ann, 5)
+    elm = found(ann, cup, "Elm", sample)
+    rivals = List.filled_by(4, i => sign_up("rival{i}"))
+    homes = rivals.map(rival => found(rival, cup, "Town", sample))
+    for rival in rivals[..3] { expect visit(rival, elm).int_at("night") == 1 }
+    expect conflict_in(visit(rivals[3], elm)) == "inn_full"
+    expect conflict_in(visit(rivals[0], elm)) == "already_visiting"
+
+    expect homes[..3].map(home => visit(rivals[3], home).int_at("visitors_left")) == [2, 1, 0]
+    expect conflict_in(visit(rivals[3], elm)) == "no_visitors_left"
   })
 }
 
