@@ -259,7 +259,7 @@ is the sum of its nights, only rivals send visitors, and players stay within the
   against Python's. That played nights are no help in finding the seed, or a later night, rests on the
   strength of that hash, which nothing here checks.
 - That a seed gives the nights that it always has, and that tournaments from before there were text
-  seeds go on as they would have. test/upgrade.stet starts the server on such data, and test/outage.stet
+  seeds go on as they would have. test/upgrade_number_seeds.stet starts the server on such data, and test/upgrade_overdue_night.stet
   on a tournament that's long overdue and has a name that's now refused.
 - That `GET /towns` gives all of your towns and no others, as their tournaments' pages show them.
 - How a schedule is drawn, who a town starts with, and that booked visitors get the beds that are shown.
@@ -269,11 +269,11 @@ is the sum of its nights, only rivals send visitors, and players stay within the
   two on generated rules, rewrites and visitors. A trial's ranks, means and limits are only tested too.
 - That the rest of a reply is the same whether a policy names a town or has its rules written out.
 - That the slowest trial answers within 10 seconds, that nothing waits for it, and that a player has
-  one at a time. test/trials.stet tries those on the built server.
+  one at a time. test/slowest_trials.stet tries those on the built server.
 - That an overdue night is played, and moves the timetable just if it's over half a night late.
 - That `/healthz` answers 503 while a night is over 10 seconds overdue, and 200 once none is.
 - That a field that's `null` gets the same answer as one that's left out.
-- That the commands above back up and restore a finished tournament. test/backup.stet runs them.
+- That the commands above back up and restore a finished tournament. test/backup_and_restore.stet runs them.
 - That crashes and disk faults leave no trace in any score or history.
 
 slow/longest.stet plays 12 towns for 100 nights, which takes about 50 MB of memory and 130 MB of disk.

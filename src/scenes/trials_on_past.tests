@@ -76,7 +76,8 @@ test "a trial on a running town with a secret seed shows nothing that's still to
   })
 }
 
-// A trial takes no simulated time, so it's test/trials.stet that asks for another while one runs.
+// A trial takes no simulated time, so it's test/slowest_trials.stet that asks for another while one
+// runs.
 test "players who hold trials at once, as a night falls, each get the past as it was at one moment" {
   set_time_limit(5m)
   with_server(() => {

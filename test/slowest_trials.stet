@@ -1,13 +1,11 @@
 // Holds the slowest trials that the limits allow on the built server, and checks that nothing waits
-// for them. It's run as test/run.stet is.
-import exec
-import json { Json }
-import settings
+// for them.
+import json
 import tasks
 import web
-import ./run { Made, Progress }
-
-data OwnTowns is Json { towns: List<Made> }
+import ./helpers {
+  join, Made, OwnTowns, start_server, start_tournament, stop_cleanly, wait_for_night,
+}
 
 // Every act earns a mark that lasts as long as it can.
 fn busiest_policy() -> Text {
@@ -38,15 +36,15 @@ fn ask_trial(api: web.Client, shape: Shape) -> Int {
 // the server does meanwhile.
 fn hold(ann: web.Client, bob: web.Client, shape: Shape) {
   cup = bob.post_json<Made>("/tournaments", `{"name":"Cup","nights":1,"night_seconds":1}`).id
-  town = bob.post_json<Made>("/tournaments/{cup}/towns", busiest_policy())
-  _ = bob.post_json<Progress>("/tournaments/{cup}/start", "\{}")
+  town = bob.post_json<Made>("/tournaments/{cup}/towns", busiest_policy()).id
+  start_tournament(bob, cup)
   _ = tasks.sleep(850ms)
 
   statuses = tasks.map_index(2, _ => {
     status = ask_trial(ann, shape)
     if status == 429 {
-      run.wait_for_night(bob, cup, 1)
-      if bob.get_json<OwnTowns>("/towns").towns[0] != town { panic("Bob lost his town") }
+      wait_for_night(bob, cup, 1)
+      if bob.get_json<OwnTowns>("/towns").towns[0].id != town { panic("Bob lost his town") }
       if ask_trial(bob, smallest) != 200 { panic("Bob was refused for Ann's trial") }
 
       // These have connections of their own, so they reach several cores.
@@ -63,10 +61,9 @@ fn hold(ann: web.Client, bob: web.Client, shape: Shape) {
 }
 
 fn main() {
-  url = settings.url("URL") else panic("URL isn't set")
-  server = run.start()
-  (ann, bob) = (run.sign_in(url, "/join", "ann"), run.sign_in(url, "/join", "bob"))
+  server = start_server()
+  (ann, bob) = (join("ann"), join("bob"))
   hold(ann, bob, Shape { policies: 10, seeds: 20, nights: 30 })
   hold(ann, bob, Shape { policies: 12, seeds: 5, nights: 100 })
-  if exec.stop(server, :term, 10s) is not :exited(0) { panic("the server didn't stop cleanly") }
+  stop_cleanly(server)
 }

@@ -1,38 +1,15 @@
 // Plays a full tournament on the built server, with the longest marks and the most reports, and
-// kills the server halfway. It's run in an empty folder, with the program's path in PROGRAM, a free
-// port in PORT, and its address in URL.
+// kills the server halfway.
 import exec
 import json { Json }
-import settings
-import tasks
-import web
+import ./helpers { join, Made, start_server, start_tournament, stop_cleanly, wait_for_night }
 
 const towns = 12
 
-data Joined is Json { token: Text }
-pub data Made is Json { id: Text }
 data Booking is Json { night: Int }
-pub data Progress is Json { nights_played: Int }
 data Totals is Json { score: Int, cooperation_rate: F64, wrongful_shunnings: Int }
 data Tried is Json { runs: List<Totals> }
 data Trial is Json { nights: Int, policies: List<Tried>, actual: Totals }
-
-// Starts the server, and waits until it says that it's ready.
-pub fn start() -> exec.Child {
-  program = settings.program("PROGRAM") else panic("PROGRAM isn't set")
-  options = exec.Start { output: :pipe, error: :inherit, overrides: exec.any_environment() }
-  :started(server) = exec.start(program, options) else panic("the server didn't start")
-  if Exec.stream(server, :output)?.next() is none { panic("the server didn't start") }
-  server
-}
-
-// The route is /join or /login.
-pub fn sign_in(url: Url, route: Url, name: Str) -> web.Client {
-  var api = web.Client { site: web.site(url) }
-  login = json.object().put("name", name).put("password", "a long password").finish()
-  api.auth = web.bearer_from_secret(api.post_json<Joined>(route, login).token, url)
-  api
-}
 
 // Twenty rules, of which only the last four decide most acts.
 fn largest_town() -> Text {
@@ -44,21 +21,12 @@ fn largest_town() -> Text {
   "\{\"name\":\"{"a".repeat(60)}\",\"rules\":[{rare}{common.join(",")}]}"
 }
 
-pub fn wait_for_night(api: web.Client, cup: Str, night: Int) {
-  deadline = Clock.monotonic() + 60s
-  while api.get_json<Progress>("/tournaments/{cup}").nights_played < night {
-    if Clock.monotonic() > deadline { panic("night {night} never fell") }
-    _ = tasks.sleep(50ms)
-  }
-}
-
 // A night takes a second, and by the 16th a town has as many marks as it can.
 fn main() { play(16) }
 
 pub fn play(nights: Int) {
-  url = settings.url("URL") else panic("URL isn't set")
-  var server = start()
-  players = List.filled_by(towns, i => sign_in(url, "/join", "player{i}"))
+  var server = start_server()
+  players = List.filled_by(towns, i => join("player{i}"))
   host = players[0]
   terms = json.object().put("name", "Cup").put("nights", nights).put("night_seconds", 1).finish()
   cup = host.post_json<Made>("/tournaments", terms).id
@@ -73,14 +41,14 @@ pub fn play(nights: Int) {
     }
   }
 
-  _ = host.post_json<Progress>("/tournaments/{cup}/start", "\{}")
+  start_tournament(host, cup)
   var first_night = List<u8>()
   for night in 1..=nights {
     wait_for_night(host, cup, night)
     if night == nights / 2 {
       first_night = host.get("/towns/{ids[0]}/nights/1").body
       _ = exec.stop(server, :kill, 0s)
-      server = start()
+      server = start_server()
     }
   }
 
@@ -107,5 +75,5 @@ pub fn play(nights: Int) {
     }
   }
 
-  if exec.stop(server, :term, 10s) is not :exited(0) { panic("the server didn't stop cleanly") }
+  stop_cleanly(server)
 }
