@@ -2,6 +2,7 @@
 import server/saved_state { Tx }
 import server/store
 import ./ledger { Record }
+import ./names { is_printable, Name }
 import ./night { Guests, Population }
 import ./policy { Policy, Rules }
 import ./script { Script }
@@ -12,23 +13,6 @@ import ./summary { Summary, Tally }
 pub const max_nights = 100
 pub const max_towns = 12
 pub const max_visitors_sent = 3  // by one player, for one night of a tournament
-
-// A request's name has to be printable, but one that's already stored needn't be.
-pub type Name = Text where 1 <= it.char_count() <= 60 and not it.is_blank()
-pub type NewName = Name where is_printable(it), "can't hold control characters"
-
-// Whether a name has no control character, and nothing that reverses a line or starts a new one.
-fn is_printable(name: Str) -> Bool {
-  claim result == every code in utf8_chars(name) {
-    not (code <= 0x1f
-      or 0x7f <= code <= 0x9f
-      or 0x2028 <= code <= 0x202e
-      or 0x2066 <= code <= 0x2069)
-  }
-
-  not name.has_controls()
-    and not name.char_list().any(c => c is '\u{2028}'..='\u{202e}' | '\u{2066}'..='\u{2069}')
-}
 
 pub type NightCount = Int where 1 <= it <= max_nights
 pub type NightSeconds = Int where 1 <= it <= 7 * 86_400

@@ -3,8 +3,9 @@ import error
 import json { Json }
 import server/http { Created, Reply, Request, Response, SignedIn }
 import server/verbs { Verbs }
+import ./names { NewName }
 import ./seeds { Seed }
-import ./state { database, NewName, NightCount, NightSeconds, State, Terms, Tournament, Town }
+import ./state { database, NightCount, NightSeconds, State, Terms, Tournament, Town }
 
 pub fn add_routes(edit router: http.Router<Text>) {
   router.write("POST /tournaments", create)

@@ -3,8 +3,9 @@ import error
 import json { Json }
 import server/http { Created, Reply, Request, Response, SignedIn }
 import server/verbs { Verbs }
+import ./names { NewName }
 import ./policy { NewRules, Rule }
-import ./state { database, Lawbook, NewName, State, Town }
+import ./state { database, Lawbook, State, Town }
 
 pub fn add_routes(edit router: http.Router<Text>) {
   router.write("POST /tournaments/:id/towns", found)

@@ -5,13 +5,14 @@ import server/http { Request, SignedIn }
 import server/slots
 import server/verbs { Verbs }
 import ./history { Overview }
+import ./names { NewName }
 import ./night
 import ./policy { are_as_sent, NewRules, Policy, Rules, with_defaults }
 import ./runs { Run, Setting }
 import ./script { NewScript }
 import ./seats { beds }
 import ./seeds { Seed }
-import ./state { database, NewName, NightCount, State }
+import ./state { database, NightCount, State }
 import ./summary { Tally }
 
 const max_policies = 12
