@@ -34,6 +34,7 @@ fn fall(edit state: State, edit tx: Tx, id: Str) {
     invariant every any_id: Text {
       state.towns.row(any_id)?.governor == (old state).towns.row(any_id)?.governor
         and state.towns.row(any_id)?.tournament == (old state).towns.row(any_id)?.tournament
+        and state.towns.row(any_id)?.name == (old state).towns.row(any_id)?.name
     }
 
     invariant every any_id: Text {
@@ -73,13 +74,14 @@ fn play_in(edit state: State, town_id: Str, plan: Schedule) {
     }
   }
 
-  // No other town or night is touched, and every town keeps its governor and its tournament.
+  // No other town or night is touched, and every town keeps its governor, tournament and name.
   claim state.populations.differs_only_at(old state.populations, town_id)
   claim state.summaries.differs_only_at(old state.summaries, (town_id, plan.night))
   claim state.chronicles.differs_only_at(old state.chronicles, (town_id, plan.night))
   claim every id: Text {
     state.towns.row(id)?.governor == (old state).towns.row(id)?.governor
       and state.towns.row(id)?.tournament == (old state).towns.row(id)?.tournament
+      and state.towns.row(id)?.name == (old state).towns.row(id)?.name
   }
 
   claim night.play.calls.size == 1

@@ -54,7 +54,7 @@ test "a stranger can't start a tournament, rewrite rules or send visitors" {
   ])
 }
 
-// This fails if a generated request breaks a rule in state.stet, causes a panic or gets a 500.
+// This fails if a generated request breaks one of `State.rules`, causes a panic or gets a 500.
 test "no sequence of requests breaks a rule" (seed: request_search.Seed) {
   set_time_limit(5m)
   request_search.run(with_server, seed, set_up_customer)
