@@ -27,6 +27,8 @@ pub type Points = Int where -10 <= it <= 10
 pub type Lifetime = Int where 1 <= it <= longest_mark
 
 // A name that's left out matches either. A rule of 0 points excuses an act from the later rules.
+// The default lifetime is kept only here. It's a bare number because Rule is stored, and stet
+// counts giving it a name as a change to the stored type.
 pub data Rule { when: Deed, own: Repute?, other: Repute?, points: Points, lasts: Lifetime = 3 }
 pub Rule is Json
 
@@ -43,7 +45,8 @@ pub data NewRule is Json {
 
 pub type NewRules = List<NewRule> where it.size <= max_rules
 
-// Whether these are the rules that were sent, with a lifetime of 3 for each that gave none.
+// Whether these are the rules that were sent, with a lifetime of 3 for each that gave none. That's
+// README.md's 3, and not Rule's, so that a slip there can't change the claims too.
 pub spec fn are_as_sent(rules: Rules, sent: NewRules) -> Bool {
   rules.size == sent.size and every at, rule in rules {
     (rule.when, rule.own, rule.other) == (sent[at].when, sent[at].own, sent[at].other)
@@ -54,7 +57,8 @@ pub spec fn are_as_sent(rules: Rules, sent: NewRules) -> Bool {
 
 pub fn with_defaults(sent: NewRules) -> Rules {
   sent.map((NewRule { when, own, other, points, lasts }) => {
-    Rule { when, own, other, points, lasts: lasts else 3 }
+    usual = Rule { when, own, other, points }
+    Rule { ..usual, lasts: lasts else usual.lasts }
   })
 }
 

@@ -19,8 +19,9 @@ pub Script is Json
 // optional.
 pub data NewScript is Json { moves: Moves, reports: Reporting? }
 
-pub fn NewScript.with_defaults(self) -> Script {
-  Script { moves: @moves, reports: @reports else :nobody }
+pub fn with_defaults(sent: NewScript) -> Script {
+  usual = Script { moves: sent.moves }
+  Script { ..usual, reports: sent.reports else usual.reports }
 }
 
 pub fn Script.choose(self, turn: Size, asker_name: Repute) -> Choice {

@@ -12,6 +12,7 @@ import ./seats { beds }
 import ./seeds { NumberSeed, Seed }
 import ./summary { Summary, Tally }
 
+pub const default_nights = 30  // for a tournament or a trial
 pub const max_nights = 100
 pub const max_towns = 12
 const max_hosted = 200           // by one player, in all

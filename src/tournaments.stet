@@ -5,7 +5,9 @@ import server/http { Created, Reply, Request, Response, SignedIn }
 import server/verbs { Verbs }
 import ./names { NewName }
 import ./seeds { Seed }
-import ./state { database, NightCount, NightSeconds, State, Terms, Tournament, Town }
+import ./state {
+  database, default_nights, NightCount, NightSeconds, State, Terms, Tournament, Town,
+}
 
 pub fn add_routes(edit router: http.Router<Text>) {
   router.write("POST /tournaments", create)
@@ -178,7 +180,7 @@ fn create(caller: SignedIn<Text>, request: Request, new: NewTournament) -> Respo
     terms = Terms {
       host: tx.user_id,
       name: new.name,
-      nights: new.nights else 30,
+      nights: new.nights else default_nights,
       night_seconds: new.night_seconds else 86_400,
       seed,
       is_seed_chosen: new.seed is not none,

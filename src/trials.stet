@@ -7,12 +7,12 @@ import server/verbs { Verbs }
 import ./history { Overview }
 import ./names { NewName }
 import ./night
-import ./policy { are_as_sent, NewRules, Policy, Rules, with_defaults }
+import ./policy { are_as_sent, NewRules, Policy, Rules }
 import ./runs { Run, Setting }
 import ./script { NewScript }
 import ./seats { beds }
 import ./seeds { Seed }
-import ./state { database, NightCount, State }
+import ./state { database, default_nights, NightCount, State }
 import ./summary { Tally }
 
 const max_policies = 12
@@ -61,7 +61,7 @@ fn plan_for(state: State, new: NewTrial) -> Plan {
   match (new.seeds, new.town) {
     (some(listed), none) => {
       refuse_if(new.from_night is not none, "from_night", "can't be given beside seeds")
-      on_fresh_luck(new.policies.size, listed, new.nights else 30, new.visitors else [])
+      on_fresh_luck(new.policies.size, listed, new.nights else default_nights, new.visitors else [])
     }
     (none, some(id)) => {
       refuse_if(new.nights is not none, "nights", "can't be given beside town")
@@ -77,7 +77,8 @@ fn on_fresh_luck(policies: Size, listed: Seeds, nights: NightCount, visitors: Vi
     fail error.bad_request("Policies times seeds times nights may be 6,000 at most.")
   }
 
-  guests = List.filled(nights, night.in_beds(visitors.map(visitor => visitor.with_defaults())))
+  guests =
+    List.filled(nights, night.in_beds(visitors.map(visitor => script.with_defaults(visitor))))
   Plan { settings: listed.map(seed => Setting { seed, guests }) }
 }
 
@@ -166,13 +167,13 @@ fn latest_rules(state: State, id: Str, viewer: Str) -> Rules {
 // A policy with the rules that it will try. It's borrowed if they came from a town.
 data Candidate { name: Text, rules: Rules, is_borrowed: Bool }
 
-fn candidate_for(state: State, policy: NewPolicy, viewer: Str) -> Candidate {
-  rules = match policy.rules_of {
+fn candidate_for(state: State, sent: NewPolicy, viewer: Str) -> Candidate {
+  rules = match sent.rules_of {
     some(id) => latest_rules(state, id, viewer)
-    none => with_defaults(policy.rules else panic("a policy has rules or names a town"))
+    none => policy.with_defaults(sent.rules else panic("a policy has rules or names a town"))
   }
 
-  Candidate { name: policy.name, rules, is_borrowed: policy.rules_of is not none }
+  Candidate { name: sent.name, rules, is_borrowed: sent.rules_of is not none }
 }
 
 fn candidates_for(state: State, policies: [NewPolicy], viewer: Str) -> List<Candidate> {

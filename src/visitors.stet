@@ -24,11 +24,12 @@ fn send(caller: SignedIn<Text>, request: Request, id: Str, new: NewScript) -> Re
     night = tournament.next_night()
     booked = state.visits_to(id, night)
     sent = state.visits.count_by(it => it.sender, (sender, night))
-    if booked.any(visit => visit.sender == sender) { fail error.conflict(code: "already_visiting") }
+    if booked.any(other => other.sender == sender) { fail error.conflict(code: "already_visiting") }
     if sent >= max_visitors_sent { fail error.conflict(code: "no_visitors_left") }
     if booked.size >= beds { fail error.conflict(code: "inn_full") }
 
-    state.visits.insert((id, night, booked.size), Visit { sender, script: new.with_defaults() })
+    visit = Visit { sender, script: script.with_defaults(new) }
+    state.visits.insert((id, night, booked.size), visit)
     Created(Booking { night, visitors_left: max_visitors_sent - sent - 1 }).respond()
   })
 }
