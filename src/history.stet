@@ -4,55 +4,17 @@ import json { Json }
 import server/http { Request, SignedIn }
 import server/verbs { Verbs }
 import ./ledger { Record }
-import ./mind { Strategy }
+import ./overviews { overview, Overview }
 import ./script { Script }
 import ./seats { name_of, resident_named, residents, Seat }
 import ./state { database, State }
 import ./stories { Story }
-import ./summary { Fortune, Summary }
+import ./summary { Fortune }
 
 pub fn add_routes(edit router: http.Router<Text>) {
   router.read("GET /towns/:id/nights", list_nights)
   router.read("GET /towns/:id/nights/:night", show_night)
   router.read("GET /towns/:id/residents/:name", show_resident)
-}
-
-pub data Shunned is Json { name: Text, times: Int }
-
-// How many residents followed a strategy, and what they earned between them.
-pub data Following is Json { strategy: Text, residents: Int, earned: Int }
-
-pub data Overview is Json {
-  night: Int,
-  score: Int,
-  cooperation_rate: F64?,
-  wrongly_shunned: List<Shunned>,
-  strategies: List<Following>,
-}
-
-pub fn overview(night: Int, summary: Summary) -> Overview {
-  var wrongly_shunned = List<Shunned>()
-  for seat, fortune in summary.fortunes {
-    times = fortune.times_wrongly_shunned
-    if times > 0 { wrongly_shunned.push(Shunned { name: name_of(seat), times }) }
-  }
-
-  strategies = Strategy.all.map(strategy => {
-    followers = summary.fortunes.filter(fortune => fortune.strategy == strategy)
-    Following {
-      strategy: strategy.name,
-      residents: followers.size,
-      earned: followers.sum(fortune => fortune.earned),
-    }
-  })
-
-  Overview {
-    night,
-    score: summary.tally.score(),
-    cooperation_rate: summary.tally.cooperation_rate(),
-    wrongly_shunned,
-    strategies,
-  }
 }
 
 data Nights is Json { nights: List<Overview> }

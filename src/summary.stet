@@ -18,6 +18,11 @@ pub fn Tally.plus(self, other: Tally) -> Tally {
 
 pub fn Tally.score(self) -> Int { @helps - @wrongful_shunnings }
 
+// Its rank on a scoreboard or in a trial, from 1. Those with the same score share a rank.
+pub fn Tally.rank_among(self, rivals: [Tally]) -> Int {
+  1 + rivals.count(rival => rival.score() > @score())
+}
+
 // From 0 to 1, to three places. There's none before the first night.
 pub fn Tally.cooperation_rate(self) -> F64? {
   if @meetings == 0 { return none }

@@ -6,3 +6,8 @@ test "tallies add up, and a wrongful shunning costs as much as a help earns" {
   expect (first.cooperation_rate(), both.cooperation_rate()) == (some(0.417), some(0.335))
   expect Tally {}.cooperation_rate() is none
 }
+
+test "tallies with the same score share a rank, and the next rank is skipped" {
+  tallies = [Tally { helps: 5 }, Tally { helps: 9, wrongful_shunnings: 2 }, Tally { helps: 7 }]
+  expect tallies.map(tally => tally.rank_among(tallies)) == [3, 1, 1]
+}

@@ -27,7 +27,7 @@ data Placing is Json {
   wrongful_shunnings: Int,
 }
 
-// Best first. Towns with the same score share a rank.
+// Best first.
 fn scoreboard(towns: [(Text, Town)], viewer: Str) -> List<Placing> {
   // No town is left out, and each is marked as the viewer's just if they govern it.
   claim every (id, town) in towns {
@@ -42,11 +42,12 @@ fn scoreboard(towns: [(Text, Town)], viewer: Str) -> List<Placing> {
     }
   }
 
+  tallies = towns.map(((_, town)) => town.tally)
   towns.sorted_by(((_, town)) => -town.tally.score()).map(((town_id, town)) => Placing {
     id: town_id,
     name: town.name,
     yours: town.governor == viewer,
-    rank: 1 + towns.count(((_, other)) => other.tally.score() > town.tally.score()),
+    rank: town.tally.rank_among(tallies),
     score: town.tally.score(),
     cooperation_rate: town.tally.cooperation_rate(),
     wrongful_shunnings: town.tally.wrongful_shunnings,

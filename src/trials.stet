@@ -4,9 +4,9 @@ import json { Json }
 import server/http { Request, SignedIn }
 import server/slots
 import server/verbs { Verbs }
-import ./history { Overview }
 import ./names { NewName }
 import ./night
+import ./overviews { overview, Overview }
 import ./policy { are_as_sent, NewRules, Policy, Rules }
 import ./runs { Run, Setting }
 import ./script { NewScript }
@@ -212,16 +212,15 @@ data RunView is Json {
   nights: List<Overview>,
 }
 
-// `rivals` has every policy's run on the same luck.
-fn run_view(run: Run, rivals: [Run], lists_every_night: Bool) -> RunView {
+fn run_view(run: Run, rank: Int, lists_every_night: Bool) -> RunView {
   unlisted = if lists_every_night { 0 } else { run.nights.size - 1 }
   RunView {
     score: run.tally.score(),
     cooperation_rate: run.tally.cooperation_rate(),
     wrongful_shunnings: run.tally.wrongful_shunnings,
-    rank: 1 + rivals.count(rival => rival.tally.score() > run.tally.score()),
+    rank,
     nights: List.filled_by(run.nights.size - unlisted, i => {
-      history.overview(unlisted + i + 1, run.nights[unlisted + i])
+      overview(unlisted + i + 1, run.nights[unlisted + i])
     }),
   }
 }
@@ -271,7 +270,10 @@ fn compare(candidates: [Candidate], settings: [Setting]) -> List<Verdict> {
 
   by_setting = settings.map(setting => {
     rivals = candidates.map(candidate => runs.play(setting, candidate.rules))
-    rivals.map(run => run_view(run, rivals, lists_every_night: settings.size == 1))
+    tallies = rivals.map(run => run.tally)
+    rivals.map(
+      run => run_view(run, run.tally.rank_among(tallies), lists_every_night: settings.size == 1)
+    )
   })
 
   List.filled_by(candidates.size, at => verdict(candidates[at], by_setting.map(views => views[at])))
