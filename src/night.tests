@@ -1,4 +1,5 @@
 import ./policy { Rule, Rules }
+import ./schedule { draw }
 import ./seats { Resident }
 import ./summary
 
@@ -16,8 +17,7 @@ const credulous: Rules = [Rule { when: :was_reported, own: none, other: none, po
 fn season(rules: Rules, guests: Guests, seed: Int, nights: Int) -> List<Outcome> {
   var town = Population.new(), outcomes = List<Outcome>()
   for night in 1..=nights {
-    outcome =
-      play(town, Policy { from_night: 1, rules }, guests, schedule.draw(:number(seed), night))
+    outcome = play(town, Policy { from_night: 1, rules }, guests, draw(:number(seed), night))
     town = outcome.population
     outcomes.push(outcome)
   }
@@ -137,14 +137,15 @@ test "a true strategy that doesn't show in conduct changes nothing for anyone el
   seed: u16,
   who: Resident,
 ) {
-  var plan = schedule.draw(:number(seed), 1)
-  for edit encounter in plan.encounters { encounter.misreads_name = false }
+  var schedule = draw(:number(seed), 1)
+  for edit encounter in schedule.encounters { encounter.misreads_name = false }
 
   var one = Population.new(), other = Population.new()
   one.minds[who] = Mind.new(:helper)
   other.minds[who] = Mind.new(:discerner)
   lawless = Policy { from_night: 1, rules: [] }
-  (first, second) = (play(one, lawless, empty_inn, plan), play(other, lawless, empty_inn, plan))
+  (first, second) =
+    (play(one, lawless, empty_inn, schedule), play(other, lawless, empty_inn, schedule))
   expect first.meetings() == second.meetings()
   for resident in 0..residents {
     expect resident == who or first.population.minds[resident] == second.population.minds[resident]
@@ -163,16 +164,16 @@ test "under any rules, a true strategy reaches others only through its owner's c
   guests: Guests,
   seed: u16,
 ) {
-  var plan = schedule.draw(:number(seed), 3)
-  plan.encounters.retain(encounter => takes_place(guests, encounter))
-  who = Resident.of(plan.watches[0].neighbor) else panic("the first watch is of a resident")
+  var schedule = draw(:number(seed), 3)
+  schedule.encounters.retain(encounter => takes_place(guests, encounter))
+  who = Resident.of(schedule.watches[0].neighbor) else panic("the first watch is of a resident")
   one = season(rules, guests, seed, 2)[1].population
   var other = copy one
   other.minds[who] = Mind.new(each(Strategy.all))
 
   policy = Policy { from_night: 1, rules }
   loop {
-    (first, second) = (play(one, policy, guests, plan), play(other, policy, guests, plan))
+    (first, second) = (play(one, policy, guests, schedule), play(other, policy, guests, schedule))
     (ours, theirs) = (first.without_thoughts_of(who), second.without_thoughts_of(who))
     if ours == theirs {
       for seat in 0..residents {
@@ -190,7 +191,7 @@ test "under any rules, a true strategy reaches others only through its owner's c
     expect is_their_choice or is_their_report
 
     met = ours[..alike].count(record => record.event is :was_asked(_))
-    _ = plan.encounters.remove(if is_their_choice { met } else { met - 1 })
+    _ = schedule.encounters.remove(if is_their_choice { met } else { met - 1 })
   }
 }
 

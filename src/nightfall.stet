@@ -3,7 +3,7 @@ import server/http
 import server/jobs
 import server/saved_state { Tx }
 import ./night { Population }
-import ./schedule { Schedule }
+import ./schedule { draw, Schedule }
 import ./state { Chronicle, database, State }
 import ./summary
 
@@ -21,13 +21,13 @@ fn fall(edit state: State, edit tx: Tx, id: Str) {
   // Every town is given the one schedule that the seed and the night's number lead to.
   claim before night.play(_, _, _, given) {
     (old state).tournaments.row(id) is some(due)
-      and given == schedule.draw(due.terms.seed, due.nights_played + 1)
+      and given == draw(due.terms.seed, due.nights_played + 1)
   }
 
   var tournament = state.tournaments.get(id) else panic("a tournament that's due is there")
   :running(dusk) = tournament.phase else panic("only a running tournament is due")
 
-  plan = schedule.draw(tournament.terms.seed, tournament.next_night())
+  schedule = draw(tournament.terms.seed, tournament.next_night())
   entered = state.towns_in(id)
   prove every (town_id, _) in entered { state.towns.row(town_id)?.tournament == some(id) }
   for (town_id, _) in entered {
@@ -45,10 +45,10 @@ fn fall(edit state: State, edit tx: Tx, id: Str) {
     invariant every key: (Text, Int) {
       (identical(state.chronicles.row(key), (old state).chronicles.row(key))
           and identical(state.summaries.row(key), (old state).summaries.row(key)))
-        or (key.1 == plan.night and (old state).towns.row(key.0)?.tournament == some(id))
+        or (key.1 == schedule.night and (old state).towns.row(key.0)?.tournament == some(id))
     }
 
-    play_in(edit state, town_id, plan)
+    play_in(edit state, town_id, schedule)
   }
 
   tournament.nights_played += 1
@@ -56,28 +56,28 @@ fn fall(edit state: State, edit tx: Tx, id: Str) {
   state.tournaments.put(id, tournament)
 }
 
-fn play_in(edit state: State, town_id: Str, plan: Schedule) {
+fn play_in(edit state: State, town_id: Str, schedule: Schedule) {
   // A town starts from where its last night left it, and what's saved is what was played.
   claim before night.play(town, _, _, _) {
-    plan.night == 1 or (old state).populations.row(town_id) == some(town)
+    schedule.night == 1 or (old state).populations.row(town_id) == some(town)
   }
 
   // It's judged by the last rules that were written for it, for this night or an earlier one.
   claim before night.play(_, given, _, _) {
-    given.from_night <= plan.night
+    given.from_night <= schedule.night
       and (old state).lawbooks.row((town_id, given.from_night))?.rules == some(given.rules)
   }
 
   claim before night.play(_, given, _, _) {
-    every later in given.from_night + 1..=plan.night {
+    every later in given.from_night + 1..=schedule.night {
       (old state).lawbooks.row((town_id, later)) is none
     }
   }
 
   // No other town or night is touched, and every town keeps its governor, tournament and name.
   claim state.populations.differs_only_at(old state.populations, town_id)
-  claim state.summaries.differs_only_at(old state.summaries, (town_id, plan.night))
-  claim state.chronicles.differs_only_at(old state.chronicles, (town_id, plan.night))
+  claim state.summaries.differs_only_at(old state.summaries, (town_id, schedule.night))
+  claim state.chronicles.differs_only_at(old state.chronicles, (town_id, schedule.night))
   claim every id: Text {
     state.towns.row(id)?.governor == (old state).towns.row(id)?.governor
       and state.towns.row(id)?.tournament == (old state).towns.row(id)?.tournament
@@ -87,7 +87,7 @@ fn play_in(edit state: State, town_id: Str, plan: Schedule) {
   claim night.play.calls.size == 1
   claim last night.play returned played
     and state.populations.row(town_id) == some(played.population)
-    and state.chronicles.row((town_id, plan.night)) is some(saved)
+    and state.chronicles.row((town_id, schedule.night)) is some(saved)
     and saved.records == played.records
 
   // The saved figures are those of that same night, from the people that it began with.
@@ -96,20 +96,20 @@ fn play_in(edit state: State, town_id: Str, plan: Schedule) {
   }
 
   claim last summary.summarize returned figures
-    and state.summaries.row((town_id, plan.night)) == some(figures)
+    and state.summaries.row((town_id, schedule.night)) == some(figures)
 
-  at_dusk = if plan.night == 1 {
+  at_dusk = if schedule.night == 1 {
     Population.new()
   } else {
     state.populations.get(town_id) else panic("the last night saved its population")
   }
 
-  policy = state.policy_on(town_id, plan.night)
-  outcome = night.play(at_dusk, policy, state.guests_on(town_id, plan.night), plan)
+  policy = state.policy_on(town_id, schedule.night)
+  outcome = night.play(at_dusk, policy, state.guests_on(town_id, schedule.night), schedule)
   summed = summary.summarize(at_dusk, outcome)
 
   _ = state.towns.update(town_id, town => { town.tally = town.tally.plus(summed.tally) })
   state.populations.put(town_id, outcome.population)
-  state.summaries.insert((town_id, plan.night), summed)
-  state.chronicles.insert((town_id, plan.night), Chronicle { records: outcome.records })
+  state.summaries.insert((town_id, schedule.night), summed)
+  state.chronicles.insert((town_id, schedule.night), Chronicle { records: outcome.records })
 }

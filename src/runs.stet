@@ -1,7 +1,7 @@
 // A trial's runs. A run plays a town's nights at once, and saves nothing.
 import ./night { Guests, Population }
 import ./policy { Policy, Rules }
-import ./schedule
+import ./schedule { draw }
 import ./seeds { Seed }
 import ./summary { Summary, Tally }
 
@@ -18,12 +18,12 @@ pub data Run { tally: Tally, nights: List<Summary> }
 pub fn play(setting: Setting, rules: Rules) -> Run uses nothing {
   // It plays each of its nights once, in order, with that night's luck, visitors and rules.
   claim night.play.calls.size == setting.guests.size
-  claim before night.play(_, given, visitors, plan) {
-    plan.night == night.play.calls.size + 1
-      and plan == schedule.draw(setting.seed, plan.night)
-      and setting.guests.get(plan.night - 1) == some(visitors)
-      and if plan.night <= setting.kept.size {
-        given == setting.kept[plan.night - 1]
+  claim before night.play(_, given, visitors, schedule) {
+    schedule.night == night.play.calls.size + 1
+      and schedule == draw(setting.seed, schedule.night)
+      and setting.guests.get(schedule.night - 1) == some(visitors)
+      and if schedule.night <= setting.kept.size {
+        given == setting.kept[schedule.night - 1]
       } else {
         given.rules == rules
       }
@@ -52,7 +52,7 @@ pub fn play(setting: Setting, rules: Rules) -> Run uses nothing {
     and result.tally.wrongful_shunnings == result.nights.sum(one => one.tally.wrongful_shunnings)
 
   // No luck is drawn for any later night.
-  claim before schedule.draw(_, number) { 1 <= number <= setting.guests.size }
+  claim before draw(_, number) { 1 <= number <= setting.guests.size }
 
   tried = Policy { from_night: setting.kept.size + 1, rules }
   var town = Population.new(), tally = Tally {}, nights = List<Summary>()
@@ -64,7 +64,7 @@ pub fn play(setting: Setting, rules: Rules) -> Run uses nothing {
     }
 
     policy = if at < setting.kept.size { setting.kept[at] } else { tried }
-    outcome = night.play(town, policy, guests, schedule.draw(setting.seed, at + 1))
+    outcome = night.play(town, policy, guests, draw(setting.seed, at + 1))
     summed = summary.summarize(town, outcome)
     tally = tally.plus(summed.tally)
     nights.push(summed)

@@ -51,13 +51,13 @@ data NewTrial is Json {
 }
 
 // A setting for each of a policy's runs, and on a town's past, what those nights really came to.
-data Plan { settings: List<Setting>, actual: Tally? = none }
+data Conditions { settings: List<Setting>, actual: Tally? = none }
 
 fn refuse_if(is_given: Bool, field: Str, reason: error.Sentence) {
   if is_given { fail error.with_field(error.bad_request(reason), field) }
 }
 
-fn plan_for(state: State, new: NewTrial) -> Plan {
+fn conditions_for(state: State, new: NewTrial) -> Conditions {
   match (new.seeds, new.town) {
     (some(listed), none) => {
       refuse_if(new.from_night is not none, "from_night", "can't be given beside seeds")
@@ -72,14 +72,19 @@ fn plan_for(state: State, new: NewTrial) -> Plan {
   }
 }
 
-fn on_fresh_luck(policies: Size, listed: Seeds, nights: NightCount, visitors: Visitors) -> Plan {
+fn on_fresh_luck(
+  policies: Size,
+  listed: Seeds,
+  nights: NightCount,
+  visitors: Visitors,
+) -> Conditions {
   if policies * listed.size * nights > max_nights_in_all {
     fail error.bad_request("Policies times seeds times nights may be 6,000 at most.")
   }
 
   guests =
     List.filled(nights, night.in_beds(visitors.map(visitor => script.with_defaults(visitor))))
-  Plan { settings: listed.map(seed => Setting { seed, guests }) }
+  Conditions { settings: listed.map(seed => Setting { seed, guests }) }
 }
 
 spec fn has_played(state: State, id: Str, number: Int) -> Bool {
@@ -95,7 +100,7 @@ spec fn is_in_force(state: State, id: Str, number: Int, policy: Policy) -> Bool 
     and every later in policy.from_night + 1..=number { state.lawbooks.row((id, later)) is none }
 }
 
-fn on_past(state: State, id: Str, from_night: FirstNight) -> Plan {
+fn on_past(state: State, id: Str, from_night: FirstNight) -> Conditions {
   // Whoever asks, it reads no rules or visitors for a night that's still to come.
   claim before State.policies_through(_, _, last_night) { has_played(state, id, last_night) }
   claim before State.visits_to(_, _, number) { has_played(state, id, number) }
@@ -124,7 +129,7 @@ fn on_past(state: State, id: Str, from_night: FirstNight) -> Plan {
     kept: List.filled_by(from_night - 1, at => state.policy_on(id, at + 1)),
   }
 
-  Plan { settings: [setting], actual: town.tally }
+  Conditions { settings: [setting], actual: town.tally }
 }
 
 spec fn governs(state: State, id: Str, player: Str) -> Bool {
@@ -286,18 +291,18 @@ fn hold(caller: SignedIn<Text>, request: Request, new: NewTrial) -> Trial {
   claim before candidates_for(_, asked, viewer) { asked == new.policies and viewer == caller.id }
 
   // It reads all that the trial needs at once, so a night that falls meanwhile makes no difference.
-  (Plan { settings, actual }, candidates) = database.read(
+  (Conditions { settings, actual }, candidates) = database.read(
     request,
-    state => (plan_for(state, new), candidates_for(state, new.policies, caller.id)),
+    state => (conditions_for(state, new), candidates_for(state, new.policies, caller.id)),
   )
 
-  policies = slots.try_run(one_each, caller.id, () => {
+  verdicts = slots.try_run(one_each, caller.id, () => {
     request.compute(() => compare(candidates, settings))
   }) else fail error.new(429, "You already have a trial running.", code: "trial_running")
 
   Trial {
     nights: settings[0].guests.size,
-    policies,
+    policies: verdicts,
     actual: actual.map(tally => Actual {
       score: tally.score(),
       cooperation_rate: tally.cooperation_rate(),

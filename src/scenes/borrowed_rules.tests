@@ -37,7 +37,7 @@ test "a policy may take a town's latest rules, and only then does the reply list
     expect tried.map(it => it.scores())
       == [[2684, 3443, 3282, 4538], [-208, 1492, 2629, 338], [5613, 5009, 6300, 5956]]
     expect tried.map(it => it.listed_rules()) == ["[]", harsh, none]
-    expect tried.map(it => it.name) == ["Plan 0", "Plan 1", "Plan 2"] and tried[2].wins == 4
+    expect tried.map(it => it.name) == ["Policy 0", "Policy 1", "Policy 2"] and tried[2].wins == 4
   })
 }
 

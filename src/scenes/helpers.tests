@@ -195,7 +195,8 @@ pub fn past_of(town: Str, from_night: Int? = none) -> Text {
 
 // Each policy is given as for `rules_field`, and named for its place. `rest` has the other fields.
 pub fn ask_trial(player: TestClient, policies: [Str], rest: Str) -> Reply {
-  listed = List.filled_by(policies.size, i => "\{\"name\":\"Plan {i}\",{rules_field(policies[i])}}")
+  listed =
+    List.filled_by(policies.size, i => "\{\"name\":\"Policy {i}\",{rules_field(policies[i])}}")
   fields = ["\"policies\":[{listed.join(",")}]", "{rest}"].filter(field => not field.is_empty())
   player.post("/trials", "\{{fields.join(",")}}")
 }

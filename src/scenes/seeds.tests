@@ -2,7 +2,7 @@
 import codec
 import json
 import server/scenarios { kill, start, wait }
-import /src/schedule
+import /src/schedule { draw }
 import /src/seats { name_of }
 import /src/stories { Story }
 import ./helpers {
@@ -158,9 +158,9 @@ test "towns with different rules and visitors have the same meetings, watches an
       if night == 2 { expect rewrite(cy, ash, stern).status() == 200 }
       wait(1h)
 
-      plan = schedule.draw(:number(7), night)
+      schedule = draw(:number(7), night)
       (watches, whim) =
-        (plan.watches.map(it => (name_of(it.watcher), name_of(it.neighbor))), plan.whim)
+        (schedule.watches.map(it => (name_of(it.watcher), name_of(it.neighbor))), schedule.whim)
       at_home = events_of(ann, elm, night)
       expect luck_in(at_home).size == 240
       for town in [elm, oak, ash] {

@@ -17,7 +17,7 @@ test "a trial compares policies over several seeds, and leaves nothing behind" {
     reply = ask_trial(ann, [sample, "[]", harsh], `"seeds":[1,2,3,4]`)
     expect reply.int_at("nights") == 30 and not reply.contains("actual")
     tried = json.decode_strict<TrialPage>(reply.body).policies
-    expect tried.map(it => it.name) == ["Plan 0", "Plan 1", "Plan 2"]
+    expect tried.map(it => it.name) == ["Policy 0", "Policy 1", "Policy 2"]
     expect tried.map(it => it.scores())
       == [[5613, 5009, 6300, 5956], [2684, 3443, 3282, 4538], [-208, 1492, 2629, 338]]
     expect tried.map(it => (it.mean_score, it.lowest_score, it.highest_score, it.wins))
