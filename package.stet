@@ -8,4 +8,4 @@ limits src/main.stet
   may edit ($DATA or data) including $MORE_DATA
   // A real night is played in one place and a trial's in another. Their claims say what each town
   // is given.
-  only src/nightfall, src/runs may use src/night.play, src/schedule.draw
+  only src/nightfall, src/trials/runs may use src/night.play, src/schedule.draw

@@ -1,9 +1,9 @@
 // A trial's runs. A run plays a town's nights at once, and saves nothing.
-import ./night { Guests, Population }
-import ./policy { Policy, Rules }
-import ./schedule { draw }
-import ./seeds { Seed }
-import ./summary { Summary, Tally }
+import ../night { Guests, Population }
+import ../policy { Policy, Rules }
+import ../schedule { draw }
+import ../seeds { Seed }
+import ../summary { Summary, Tally }
 
 // All that a run faces, whatever rules it tries.
 pub data Setting {
@@ -11,6 +11,9 @@ pub data Setting {
   guests: List<Guests>,     // For each of the run's nights.
   kept: List<Policy> = [],  // For each of the nights before the rules that it tries take over.
 }
+
+// A setting for each of a policy's runs, and on a town's past, what those nights really came to.
+pub data Conditions { settings: List<Setting>, actual: Tally? = none }
 
 pub data Run { tally: Tally, nights: List<Summary> }
 
