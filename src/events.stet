@@ -96,7 +96,8 @@ pub fn Event.is_fault(self) -> Bool {
 pub fn Meeting.true_basis(self) -> Basis {
   claim is_basis_of(result, self)
 
-  // Nobody is blamed for helping, whatever it looked like.
+  // Nobody is blamed for helping, whatever it looked like. This follows from the claim above, but
+  // doesn't use its spec function, so it would catch a slip that was made both there and here.
   claim if @choice is :helped { result is not :fair }
 
   if @choice is :helped {

@@ -33,6 +33,9 @@ pub spec fn give_undeserved_name(marks: [Mark]) -> Bool {
 pub fn Board.is_wronged(self, seat: Seat) -> Bool {
   claim result == give_undeserved_name(@marks[seat])
 
+  // The next two follow from the claim above. They name the harms without its spec function, so
+  // they would catch a slip that was made both there and here.
+
   // Someone who deserved every mark is never counted as wronged.
   claim if @marks[seat].all(mark => mark.is_for_fault) { not result }
 
