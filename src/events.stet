@@ -75,7 +75,7 @@ pub spec fn is_basis_of(basis: Basis, meeting: Meeting) -> Bool {
     and (basis is :lie) == (meeting.choice is :helped and meeting.seen_as is :helped)
 }
 
-// The rule in NOTES.md, which `Event.is_fault` has to follow.
+// The rule in README.md, which `Event.is_fault` has to follow.
 pub spec fn deserves_penalty(event: Event) -> Bool {
   (event is :was_asked(meeting) and is_knowing_refusal(meeting))
     or event is :was_reported(Report { basis: :fair, .. })

@@ -33,7 +33,7 @@ fn sign_in(request: http.SignInRequest) -> auth.SignIn<Text> {
   members.identify_caller(request, database.members())
 }
 
-// HOSTS lists the names that the server answers to, and DATA is the folder for its data.
+// README.md lists the settings, under "Running the server". Libraries read HOSTS and DATA.
 fn main() { serve(holds_trials: true) }
 
 // Only the three `two_worlds` tests in src/scenes/secrets.tests leave out trials. That library
