@@ -125,9 +125,9 @@ wrongful shunning to refuse someone who has a good name, even if that name was m
 ### Visitors
 A visitor is someone whom you send to a rival's town for the next night, and who follows your script.
 A script looks like `{"moves": ["help", "help", "refuse"], "reports": "everyone"}`. Its 1 to 10 moves
-repeat, and each is `help`, `refuse` or `judge`, which helps only a good name. It reports `nobody`,
-`refusers` or `everyone`. Each night you may send three visitors, each to a different rival, and a town
-has three beds.
+repeat, and each is `help`, `refuse` or `judge`, which helps only a good name. It reports `refusers`,
+`everyone` or, by default, `nobody`. Each night you may send three visitors, each to a different rival,
+and a town has three beds.
 
 ### Seeds
 All of a tournament's luck follows from its seed. The host may choose one, as a whole number from 0 to
@@ -283,8 +283,8 @@ Something is *proved* if the compiler has shown that it holds for every input, a
 in the cases that were tried. In short:
 - **The game is proved to follow its rules.** Every change in a standing has one event and one rule
   behind it, residents never go by another's true strategy, and all towns get the same luck.
-- **Your town and its past are proved safe from other requests.** Only you can write its rules, and
-  nothing can change a night that has been played.
+- **It's proved that nobody can tamper with your rules or the past.** No request can write a town's
+  rules unless it's signed in as the governor, or change a night that has been played.
 - **Secrecy is mostly only tested.** It's proved that a town's page leaves out its coming rules, and a
   tournament's page its secret seed. That no other reply gives a secret away is only tested.
 - **What you read is only tested.** That covers scores, rates and ranks, whether replies match the
